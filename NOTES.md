@@ -1,0 +1,15 @@
+# Notes
+
+## Open questions about the spec
+- **What is "forced"?** It's taken to mean the held nodes, and then each node whose rule can give only one answer once those are fixed. That loses no final pattern, but the starting states that are counted are only those that remain. Published counts usually cover every state, so `fix_forced: false` fixes the held nodes alone.
+- **Which pattern does a start count for, if nodes update one at a time?** The order of updates may decide where it ends. An exact count has the starts that can end nowhere else, and the others are counted together as undecided. A sample counts where each random run ended.
+- **When does a hold "change the outcome"?** When a final pattern is lost or gained, looking only at the other nodes. A hold that only moves starts from one pattern to another doesn't count as a change.
+
+## Rules that must always hold
+1. A final pattern is closed: no allowed update leads out of it.
+2. A final pattern has nothing extra: each of its states leads to all the others.
+3. A held node never changes.
+4. A count is called exact only when every starting state was explored, and then no final pattern is missing. Any other count is labeled as a sample.
+5. An example route takes only allowed updates, and ends in its pattern.
+6. An exploration stays within its budget.
+7. A hold is said to change the outcome only if it does, and to leave it unchanged only if everything was explored.
