@@ -1,0 +1,90 @@
+// How one node decides whether to be on, given the state of the whole network.
+
+// Whether each node is on, in the order that the nodes were given.
+pub type State = List<Bool>
+
+// What a node does when its inputs add up to exactly its threshold.
+pub type Tie = on | off | keep
+
+// There's a weight for each input.
+pub data Threshold { weights: List<Int>, level: Int, tie: Tie }
+
+// A truth table has an output for each row. Its rows count up in binary from all inputs off, and
+// the last input changes fastest.
+pub type Logic = threshold(Threshold) | truth_table(List<Bool>)
+
+// `node` and `inputs` are positions in a State.
+pub data Rule { node: Size, inputs: List<Size>, logic: Logic }
+
+// Returns the value that the rule gives its node.
+pub fn Rule.next(self, state: [Bool]) -> Bool {
+  claim result == @says(state)
+
+  match @logic {
+    :threshold(threshold) =>
+      threshold.decide(total(@inputs, threshold.weights, state), state[@node])
+    :truth_table(outputs) => outputs[row(@inputs, state)]
+  }
+}
+
+fn Threshold.decide(self, total: i128, is_on: Bool) -> Bool {
+  if total != @level { return total > @level }
+  match @tie {
+    :on => true
+    :off => false
+    :keep => is_on
+  }
+}
+
+// An i128 has room for the total of any list of Ints.
+fn total(inputs: [Size], weights: [Int], state: [Bool]) -> i128 {
+  claim result == exact_total(inputs, weights, state)
+
+  var sum: i128 = 0
+  for at, input in inputs {
+    invariant sum == exact_total(inputs[..at], weights, state)
+
+    sum += if state[input] { weights[at] } else { 0 }
+  }
+
+  sum
+}
+
+fn row(inputs: [Size], state: [Bool]) -> Int {
+  claim result == exact_row(inputs, state)
+
+  var number = 0
+  for at, input in inputs {
+    invariant number == exact_row(inputs[..at], state)
+
+    number = 2 * number + Int(state[input])
+  }
+
+  number
+}
+
+// What a rule means, for the claims here and in other modules.
+pub spec fn Rule.says(self, state: [Bool]) -> Bool {
+  match @logic {
+    :threshold(threshold) => {
+      sum = exact_total(@inputs, threshold.weights, state)
+      is_on_at_tie = threshold.tie is :on or (threshold.tie is :keep and is_on(state, @node))
+      sum > threshold.level or (sum == threshold.level and is_on_at_tie)
+    }
+    :truth_table(outputs) => is_on(outputs, exact_row(@inputs, state))
+  }
+}
+
+spec fn is_on(values: [Bool], at: Int) -> Bool { 0 <= at < values.size and values[at] }
+
+spec fn exact_total(inputs: [Size], weights: [Int], state: [Bool]) -> Int {
+  last = inputs.last() else return 0
+  weight = weights.get(inputs.size - 1) else 0
+  exact_total(inputs[..inputs.size - 1], weights, state)
+    + if is_on(state, last) { weight } else { 0 }
+}
+
+spec fn exact_row(inputs: [Size], state: [Bool]) -> Int {
+  last = inputs.last() else return 0
+  2 * exact_row(inputs[..inputs.size - 1], state) + Int(is_on(state, last))
+}
