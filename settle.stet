@@ -3,8 +3,13 @@
 
 pub module
 
+import ./dynamics
+import ./exploring
 import ./networks
+import ./reports
 import ./rules
+
+pub type OverBudget = exploring.OverBudget
 
 pub type State = rules.State
 pub type Tie = rules.Tie
@@ -13,3 +18,21 @@ pub type Network = networks.Network
 pub type NetworkError = networks.NetworkError
 pub type Link = networks.Link
 pub type TableSize = networks.TableSize
+
+pub type Update = dynamics.Update
+pub type Hold = dynamics.Hold
+pub type HoldError = dynamics.HoldError
+pub type Budget = exploring.Budget
+pub type Options = exploring.Options
+
+pub type Report = reports.Report
+pub type Pattern = reports.Pattern
+pub type Count = reports.Count
+pub type Coverage = reports.Coverage
+pub type Complete = reports.Complete
+
+// Returns the patterns that the network can never leave, each with a route into it and a count of
+// the starting states that end there.
+pub fn explore(network: Network, options: Options) -> Report fails HoldError | OverBudget {
+  exploring.explore(network, options)
+}

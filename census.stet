@@ -1,0 +1,148 @@
+// Finds every final pattern, by building the graph of all the starting states.
+//
+// The free nodes are the bits of a state's number in that graph.
+
+import graph { Components, Graph }
+import ./dynamics { Dynamics }
+import ./reports { Complete, Finding }
+import ./rules { State }
+
+// No update may change a node that's fixed.
+pub fn explore(dynamics: Dynamics, fixed: [Bool?]) -> (List<Finding>, Complete) {
+  space = Space.new(fixed)
+  updates = space.updates(dynamics)
+  components = updates.strongly_connected_components()
+  fates = find_fates(updates, components)
+  (counts, undecided) = tally(components.labels, fates)
+  routes = find_routes(updates, fates.finals.map(final => copy components.members(final)))
+  findings = List.filled_by(counts.size, at => space.finding(routes[at], counts[at]))
+  (findings, Complete { starts: updates.node_count, undecided })
+}
+
+// `first` is the state numbered 0, and `free` has the node for each bit of a number.
+type Space { first: State, free: List<Size> }
+
+fn Space.new(fixed: [Bool?]) -> Space {
+  var free = List<Size>()
+  for node, value in fixed {
+    if value is none { free.push(node) }
+  }
+
+  Space { first: fixed.map(value => value == true), free }
+}
+
+fn Space.load(self, edit state: State, number: Int) {
+  for bit, node in @free { state[node] = (number >> bit) & 1 == 1 }
+}
+
+// A steady state has no edges.
+fn Space.updates(self, dynamics: Dynamics) -> Graph {
+  var state = copy @first
+  Graph.filled_by(1 << @free.size, (edit edges, number) => {
+    @load(edit state, number)
+    var changes = 0
+    for bit, node in @free { changes |= Int(dynamics.is_unsettled(state, node)) << bit }
+
+    match dynamics.update {
+      :together => if changes != 0 { edges.add(number ^ changes) }
+      :one_at_a_time => while changes != 0 {
+        change = 1 << changes.trailing_zeros()
+        edges.add(number ^ change)
+        changes ^= change
+      }
+    }
+  })
+}
+
+fn Space.finding(self, route: [u32], count: Size) -> Finding {
+  var start = copy @first
+  @load(edit start, route[0])
+  turns = List.filled_by(route.size - 1, at => @free[(route[at] ^ route[at + 1]).trailing_zeros()])
+  Finding { start, turns, count }
+}
+
+// Where a state ends. A pattern is given by its position in `Fates.finals`.
+type Fate = ends_in(u32) | undecided
+
+// `finals` lists the components that no edge leaves, which are the final patterns.
+type Fates { finals: List<Size>, by_component: List<Fate> }
+
+fn find_fates(updates: Graph, components: Components) -> Fates {
+  var finals = List<Size>(), by_component = List<Fate>()
+
+  // A component comes after all those that it leads to, so their fates are known by then.
+  for component in 0..components.count {
+    var fate: Fate? = none
+    for member in components.members(component) {
+      for target in updates.successors(member) {
+        other = components.labels[target]
+        if other == component { continue }
+        fate = if fate is none or fate == by_component[other] {
+          by_component[other]
+        } else {
+          :undecided
+        }
+      }
+    }
+
+    by_component.push(fate else :ends_in(u32(finals.size)))
+    if fate is none { finals.push(component) }
+  }
+
+  Fates { finals, by_component }
+}
+
+// Returns the number of states that end in each pattern, and the number that are undecided.
+fn tally(labels: [u32], fates: Fates) -> (List<Size>, Size) {
+  var counts = List<Size>.filled(fates.finals.size, 0), undecided: Size = 0
+  for component in labels {
+    match fates.by_component[component] {
+      :ends_in(pattern) => counts[pattern] += 1
+      :undecided => undecided += 1
+    }
+  }
+
+  (counts, undecided)
+}
+
+// A state's way to its nearest pattern. `next` is none if the state is in that pattern.
+type Way { pattern: u32, next: u32? }
+
+// Returns a route into each pattern. One search goes backward from all of them at once, and each
+// route starts at the last state that the search gave to its pattern, which is the farthest.
+fn find_routes(updates: Graph, patterns: [List<u32>]) -> List<List<u32>> {
+  var ways = List<Way?>.filled(updates.node_count, none), queue = Deque<u32>()
+  for pattern, members in patterns {
+    for member in members {
+      ways[member] = Way { pattern: u32(pattern), next: none }
+      queue.push_back(member)
+    }
+  }
+
+  sources = updates.reversed()
+  var routes: List<List<u32>> = patterns.map(members => [members[0]])
+  while queue.pop_front() is some(state) {
+    pattern = way_from(ways, state).pattern
+    for source in sources.successors(state) {
+      if ways[source] is some(way) {
+        // Other patterns may have taken every state that leads to this one. It still gets a route.
+        if way.next is none or routes[pattern].size > 1 { continue }
+      } else {
+        ways[source] = Way { pattern, next: state }
+        queue.push_back(source)
+      }
+
+      routes[pattern] = [source, state]
+    }
+  }
+
+  for edit route in routes {
+    while way_from(ways, route[route.size - 1]).next is some(next) { route.push(next) }
+  }
+
+  routes
+}
+
+fn way_from(ways: [Way?], state: u32) -> Way {
+  ways[state] else panic("a state is given its way before it's queued")
+}

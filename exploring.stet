@@ -1,0 +1,48 @@
+// Explores a network, and turns what the search found into a report.
+
+import ./census
+import ./dynamics { Dynamics, Hold, Update, agrees }
+import ./networks { Network }
+import ./reports { Count, Finding, Pattern, Report }
+
+// A number of states. The upper limit is the most that the graph library can number.
+pub type Budget = Int where 1 <= it <= 1 << 30
+
+pub data Options {
+  update: Update,
+  holds: List<Hold> = [],
+
+  // The most states to explore. Time and memory grow in step with it.
+  budget: Budget = 100_000,
+}
+
+pub data OverBudget {}
+
+// Returns the patterns that the network can never leave.
+pub fn explore(network: Network, options: Options) -> Report {
+  dynamics = Dynamics.new(network, options.holds, options.update)
+  fixed = dynamics.held
+  if not fits(fixed.count(value => value is none), options.budget) { fail OverBudget {} }
+
+  (findings, complete) = census.explore(dynamics, fixed)
+  patterns = patterns_of(dynamics, findings, is_exact: true)
+  Report { names: network.names, fixed, patterns, coverage: :complete(complete) }
+}
+
+// Whether the budget covers every state of this many free nodes.
+fn fits(free_count: Size, budget: Budget) -> Bool { free_count <= 30 and 1 << free_count <= budget }
+
+fn patterns_of(dynamics: Dynamics, take findings: List<Finding>, is_exact: Bool) -> List<Pattern> {
+  findings.sort_by_int(finding => -finding.count)
+  findings.map(finding => {
+    starts: Count = if is_exact { :exact(finding.count) } else { :sampled(finding.count) }
+    pattern_of(dynamics, finding, starts)
+  })
+}
+
+// The route and the states are worked out from the rules again, so no mistake in a search could
+// make a pattern that isn't closed.
+fn pattern_of(dynamics: Dynamics, finding: Finding, starts: Count) -> Pattern {
+  route = dynamics.route(finding.start, finding.turns)
+  Pattern { states: dynamics.reachable(route[route.size - 1]), route, starts }
+}

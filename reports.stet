@@ -1,0 +1,48 @@
+// What an exploration returns.
+
+import ./rules { State }
+
+// A number of starting states. It's exact only if every starting state was explored.
+pub type Count = exact(Size) | sampled(Size)
+
+pub fn Count.number(self) -> Size {
+  match self {
+    :exact(number) | :sampled(number) => number
+  }
+}
+
+// A set of states that the network can never leave, and in which each state leads to all the
+// others.
+pub data Pattern {
+  // If nodes update together, these are in the order of the cycle.
+  states: List<State>,
+
+  // An example of a way in, one update at a time. Its last state is the first of `states`.
+  route: List<State>,
+
+  // If exact, the starting states that can end nowhere else, its own states included.
+  starts: Count,
+}
+
+pub fn Pattern.is_steady(self) -> Bool { @states.size == 1 }
+
+// Every starting state was explored. An undecided one can end in more than one pattern, depending
+// on the order of updates.
+pub data Complete { starts: Size, undecided: Size }
+
+pub type Coverage = complete(Complete)
+
+pub data Report {
+  // A State has a value for each of these nodes, in this order.
+  names: List<Text>,
+
+  // The value that each node has in every starting state, or none if it's free.
+  fixed: List<Bool?>,
+
+  // Those with the most starts come first.
+  patterns: List<Pattern>,
+  coverage: Coverage,
+}
+
+// A search's way of naming a final pattern: these turns lead into it from `start`.
+pub data Finding { start: State, turns: List<Size>, count: Size }

@@ -1,0 +1,44 @@
+import settle { Complete, Hold, Network, Options, Update }
+import ./examples { digits, mammal, ring, toggle, yeast }
+
+test "a toggle that updates together has two steady states and a cycle" {
+  report = settle.explore(toggle(), Options { update: :together })
+  expect report.patterns.map(pattern => digits(pattern.states)) == ["11 00", "10", "01"]
+  expect report.patterns.map(pattern => pattern.starts) == [:exact(2), :exact(1), :exact(1)]
+  expect report.coverage == :complete(Complete { starts: 4, undecided: 0 })
+}
+
+test "a toggle that updates one node at a time can go either way, and has a route for each" {
+  report = settle.explore(toggle(), Options { update: :one_at_a_time })
+  expect report.patterns.map(pattern => digits(pattern.route)) == ["11 10", "00 01"]
+  expect report.patterns.map(pattern => pattern.starts) == [:exact(1), :exact(1)]
+  expect report.coverage == :complete(Complete { starts: 4, undecided: 2 })
+}
+
+test "a ring of three oscillates until a node is held" {
+  free = settle.explore(ring(3), Options { update: :one_at_a_time })
+  expect free.patterns.map(pattern => (pattern.states.size, pattern.starts)) == [(6, :exact(8))]
+
+  held = settle.explore(ring(3), Options { update: :one_at_a_time, holds: [Hold.on("n0")] })
+  expect held.patterns.map(pattern => digits(pattern.states)) == ["101"]
+}
+
+test "a network with no nodes has one steady state" {
+  report = settle.explore(Network.new([]), Options { update: each(Update.all), budget: 1 })
+  expect report.patterns.map(pattern => (pattern.states, pattern.starts)) == [([[]], :exact(1))]
+}
+
+test "yeast has its seven published steady states, with their published counts" {
+  network = yeast()
+  report = settle.explore(network, Options { update: :together })
+  expect report.patterns.all(pattern => pattern.is_steady())
+  expect report.patterns.map(pattern => pattern.starts.number()) == [1764, 151, 109, 9, 7, 7, 1]
+  expect network.names_on(report.patterns[0].states[0]) == ["Cdh1", "Sic1"]
+}
+
+test "the mammalian cell cycle has its published rest state and cycle" {
+  (update, cycle_size) = each((Update.together, 7), (Update.one_at_a_time, 112))
+  report = settle.explore(mammal(), Options { update })
+  expect report.patterns.map(pattern => (pattern.states.size, pattern.starts))
+    == [(1, :exact(512)), (cycle_size, :exact(512))]
+}

@@ -1,0 +1,90 @@
+// Networks that the tests share.
+
+import settle { Network, Node, State }
+
+// Writes states as in "01 10".
+pub fn digits(states: [State]) -> Text {
+  states.map(state => state.map(is_on => if is_on { "1" } else { "0" }).join("")).join(" ")
+}
+
+// Each of the two nodes turns the other off.
+pub fn toggle() -> Network {
+  Network.new([Node.threshold("a", [("b", -1)], 0), Node.threshold("b", [("a", -1)], 0)])
+}
+
+// Each node turns the next one off, and the last turns off the first.
+pub fn ring(size: Size) -> Network {
+  Network.new(
+    List.filled_by(size, at => Node.threshold("n{at}", [("n{(at + size - 1) % size}", -1)], 0))
+  )
+}
+
+// The cell cycle of budding yeast, from Li, Long, Lu, Ouyang and Tang (PNAS, 2004). The nodes that
+// turn off at a tie are those that the paper gives self-degradation.
+pub fn yeast() -> Network {
+  Network.new([
+    Node.threshold("Cln3", [], 0, :off),
+    Node.threshold("MBF", [("Cln3", 1), ("Clb12", -1)], 0, :keep),
+    Node.threshold("SBF", [("Cln3", 1), ("Clb12", -1)], 0, :keep),
+    Node.threshold("Cln12", [("SBF", 1)], 0, :off),
+    Node.threshold("Cdh1", [("Cln12", -1), ("Clb56", -1), ("Clb12", -1), ("Cdc20", 1)], 0, :keep),
+    Node.threshold("Swi5", [("Cdc20", 1), ("Mcm1", 1), ("Clb12", -1)], 0, :off),
+    Node.threshold("Cdc20", [("Clb12", 1), ("Mcm1", 1)], 0, :off),
+    Node.threshold("Clb56", [("MBF", 1), ("Sic1", -1), ("Cdc20", -1)], 0, :keep),
+    Node.threshold(
+      "Sic1",
+      [("Cln12", -1), ("Clb56", -1), ("Clb12", -1), ("Cdc20", 1), ("Swi5", 1)],
+      0,
+      :keep,
+    ),
+    Node.threshold(
+      "Clb12",
+      [("Clb56", 1), ("Mcm1", 1), ("Cdh1", -1), ("Sic1", -1), ("Cdc20", -1)],
+      0,
+      :keep,
+    ),
+    Node.threshold("Mcm1", [("Clb56", 1), ("Clb12", 1)], 0, :off),
+  ])
+}
+
+// The cell cycle of mammals, from Fauré, Naldi, Chaouiya and Thieffry (Bioinformatics, 2006).
+pub fn mammal() -> Network {
+  Network.new([
+    Node.tabulate("CycD", ["CycD"], on => on[0]),
+    Node.tabulate(
+      "Rb",
+      ["CycD", "CycB", "CycE", "CycA", "p27"],
+      on => not on[0] and not on[1] and ((not on[2] and not on[3]) or on[4]),
+    ),
+    Node.tabulate(
+      "E2F",
+      ["Rb", "CycB", "CycA", "p27"],
+      on => not on[0] and not on[1] and (not on[2] or on[3]),
+    ),
+    Node.tabulate("CycE", ["E2F", "Rb"], on => on[0] and not on[1]),
+    Node.tabulate(
+      "CycA",
+      ["E2F", "CycA", "Rb", "Cdc20", "Cdh1", "UbcH10"],
+      on => (on[0] or on[1]) and not on[2] and not on[3] and not (on[4] and on[5]),
+    ),
+    Node.tabulate(
+      "p27",
+      ["CycD", "CycB", "CycE", "CycA", "p27"],
+      on => not on[0]
+        and not on[1]
+        and ((not on[2] and not on[3]) or (on[4] and not (on[2] and on[3]))),
+    ),
+    Node.tabulate("Cdc20", ["CycB"], on => on[0]),
+    Node.tabulate(
+      "Cdh1",
+      ["CycA", "CycB", "Cdc20", "p27"],
+      on => on[2] or (not on[1] and (not on[0] or on[3])),
+    ),
+    Node.tabulate(
+      "UbcH10",
+      ["Cdh1", "UbcH10", "Cdc20", "CycA", "CycB"],
+      on => not on[0] or (on[1] and (on[2] or on[3] or on[4])),
+    ),
+    Node.tabulate("CycB", ["Cdc20", "Cdh1"], on => not on[0] and not on[1]),
+  ])
+}
