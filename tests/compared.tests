@@ -1,0 +1,50 @@
+// Compares the package with the model, on random networks.
+
+import settle { Complete, Report, State, Update }
+import ./model { Model, states_with }
+
+fn sorted_patterns(report: Report) -> List<List<State>> {
+  report.patterns.map(pattern => pattern.states.sorted())
+}
+
+// What has to hold of any report, exact or not.
+fn expect_true_patterns(model: Model, report: Report) {
+  found = sorted_patterns(report)
+  expect Set.of(found).size == found.size and model.patterns().has_all(Set.of(found))
+  expect report.patterns.map(pattern => -pattern.starts.number()).is_sorted()
+
+  for pattern in report.patterns {
+    (route, states) = (pattern.route, pattern.states)
+    expect states_with(report.fixed).has(route[0]) and route.last() == states[0]
+    expect Set.of(route).size == route.size
+    for at in 1..route.size {
+      expect model.next_states(route[at - 1]).has(route[at]) and not states.has(route[at - 1])
+    }
+
+    if model.update is :together {
+      for at, state in states {
+        expect model.next_states(state) == [states[(at + 1) % states.size]]
+      }
+    }
+  }
+}
+
+test "a complete report has the model's patterns and counts" (seed: Int, update: Update) {
+  model = Model.random(seed, update)
+  report = settle.explore(model.network(), model.options())
+  expect_true_patterns(model, report)
+  expect report.fixed == model.held
+  expect Set.of(sorted_patterns(report)) == model.patterns()
+
+  all_endings = model.endings()
+  endings = states_with(report.fixed).map(start => all_endings[start])
+  undecided = endings.count(ends => ends.size > 1)
+  expect report.coverage == :complete(Complete { starts: endings.size, undecided })
+  for pattern in report.patterns {
+    states = pattern.states.sorted()
+    expect pattern.starts == :exact(endings.count(ends => ends.keys() == [states]))
+
+    // A route starts outside its pattern, unless nothing there leads in.
+    expect (pattern.route.size > 1) == (endings.count(ends => ends.has(states)) > states.size)
+  }
+}

@@ -1,0 +1,115 @@
+// A slow, plain version of the package, and random networks to compare the two on. The model's
+// answers call nothing in the package.
+
+import random { Rng }
+import settle { Hold, Network, Node, Options, State, Tie, Update }
+
+data Weights { weights: List<Int>, level: Int, tie: Tie }
+type Kind = threshold(Weights) | truth_table(List<Bool>)
+data Part { inputs: List<Size>, kind: Kind }
+
+pub type Model { parts: List<Part>, pub held: List<Bool?>, pub update: Update }
+
+// Makes a network of up to six nodes, of which about one in six is held.
+pub fn Model.random(seed: Int, update: Update) -> Model {
+  var rng = random.new(seed)
+  size = rng.between(1, 6)
+  parts = List.filled_by(size, _ => random_part(edit rng, size))
+  held = List<Bool?>.filled_by(size, _ => if rng.below(6) == 0 { rng.chance(0.5) } else { none })
+  Model { parts, held, update }
+}
+
+fn random_part(edit rng: Rng, size: Size) -> Part {
+  inputs = rng.sample(List<Size>.filled_by(size, node => node), rng.between(0, 4))
+  if rng.chance(0.5) {
+    outputs = List.filled_by(1 << inputs.size, _ => rng.chance(0.5))
+    return Part { inputs, kind: :truth_table(outputs) }
+  }
+
+  weights = inputs.map(_ => rng.between(-2, 2))
+  tie = Tie.all[rng.below(3)]
+  Part { inputs, kind: :threshold(Weights { weights, level: rng.between(-1, 1), tie }) }
+}
+
+pub fn Model.network(self) -> Network {
+  names = List.filled_by(@parts.size, node => "n{node}")
+  Network.new(List.filled_by(@parts.size, node => {
+    inputs = @parts[node].inputs.map(input => names[input][..])
+    match @parts[node].kind {
+      :truth_table(outputs) => Node.truth_table(names[node], inputs, outputs)
+      :threshold(rule) => {
+        weights = List.filled_by(inputs.size, at => (inputs[at], rule.weights[at]))
+        Node.threshold(names[node], weights, rule.level, rule.tie)
+      }
+    }
+  }))
+}
+
+pub fn Model.options(self) -> Options {
+  var holds = List<Hold>()
+  for node, value in @held {
+    if value is some(is_on) { holds.push(Hold { node: "n{node}", is_on }) }
+  }
+
+  Options { update: @update, holds }
+}
+
+fn Model.value(self, state: State, node: Size) -> Bool {
+  if @held[node] is some(is_on) { return is_on }
+  values = @parts[node].inputs.map(input => state[input])
+  match @parts[node].kind {
+    :truth_table(outputs) => {
+      var rows = outputs[..]
+      for is_on in values {
+        rows = if is_on { rows[rows.size / 2..] } else { rows[..rows.size / 2] }
+      }
+
+      rows[0]
+    }
+    :threshold(rule) => {
+      sum = List.filled_by(values.size, at => Int(values[at]) * rule.weights[at]).sum()
+      if sum != rule.level { return sum > rule.level }
+      if rule.tie is :keep { state[node] } else { rule.tie is :on }
+    }
+  }
+}
+
+// Every state that one update can give, which may include the same state.
+pub fn Model.next_states(self, state: State) -> List<State> {
+  values = List.filled_by(state.size, node => @value(state, node))
+  if @update is :together { return [values] }
+  List.filled_by(state.size, node => {
+    var next = copy state
+    next[node] = values[node]
+    next
+  })
+}
+
+pub fn states_with(fixed: [Bool?]) -> List<State> {
+  all = List.filled_by(1 << fixed.size, n => List.filled_by(fixed.size, at => (n >> at) & 1 == 1))
+  all.filter(state => List.filled_by(fixed.size, at => fixed[at] else state[at]) == state)
+}
+
+// For each state that obeys the holds, the final patterns that it can end in, each of them sorted.
+pub fn Model.endings(self) -> Map<State, Set<List<State>>> {
+  next_states = Map.of(states_with(@held), state => (state, @next_states(state)))
+  reach = Map.of(next_states.keys(), start => {
+    var seen = Set.of([start]), todo: List<State> = [start]
+    while todo.pop() is some(state) {
+      for next in next_states[state] {
+        if seen.add(next) { todo.push(next) }
+      }
+    }
+
+    (start, seen)
+  })
+
+  // A state is in a final pattern if the network can come back to it from wherever it goes.
+  finals = reach.filter((start, seen) => seen.all(state => reach[state].has(start)))
+  patterns = Set.of(finals.map((_, seen) => seen.keys().sorted()))
+  Map.of(reach.keys(), start => (start, patterns.filter(pattern => reach[start].has(pattern[0]))))
+}
+
+pub fn Model.patterns(self) -> Set<List<State>> {
+  Set.of(@endings().values().flat_map(patterns => patterns.keys()))
+}
