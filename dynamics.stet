@@ -1,7 +1,7 @@
 // The updates that a network allows, once its holds and its way of updating are chosen.
 
 import ./networks { Network }
-import ./rules { Rule, State }
+import ./rules { Rule, State, agrees }
 
 pub type Update = together | one_at_a_time
 
@@ -168,11 +168,6 @@ spec fn Dynamics.stays_in(self, seen: Set<State>, state: [Bool]) -> Bool {
 }
 
 // The rest of this file defines the terms that the claims use.
-
-// The state has a value for each node, and each node that's fixed has its fixed value.
-pub spec fn agrees(state: [Bool], fixed: [Bool?]) -> Bool {
-  state.size == fixed.size and every node, value in fixed { value is none or value == state[node] }
-}
 
 // A held node stays as it is, and any other does what its rule says.
 pub spec fn Dynamics.updated_node(self, state: [Bool], node: Int) -> Bool {

@@ -1,7 +1,8 @@
 // Explores a network, and turns what the search found into a report.
 
 import ./census
-import ./dynamics { Dynamics, Hold, Update, agrees }
+import ./dynamics { Dynamics, Hold, Update }
+import ./forcing
 import ./networks { Network }
 import ./reports { Count, Finding, Pattern, Report }
 
@@ -14,6 +15,10 @@ pub data Options {
 
   // The most states to explore. Time and memory grow in step with it.
   budget: Budget = 100_000,
+
+  // Whether to fix the nodes whose rules can give only one answer, as well as the held ones. The
+  // final patterns are the same either way, but each fixed node halves the starting states.
+  fix_forced: Bool = true,
 }
 
 pub data OverBudget {}
@@ -21,7 +26,7 @@ pub data OverBudget {}
 // Returns the patterns that the network can never leave.
 pub fn explore(network: Network, options: Options) -> Report {
   dynamics = Dynamics.new(network, options.holds, options.update)
-  fixed = dynamics.held
+  fixed = if options.fix_forced { forcing.fix(dynamics) } else { dynamics.held }
   if not fits(fixed.count(value => value is none), options.budget) { fail OverBudget {} }
 
   (findings, complete) = census.explore(dynamics, fixed)

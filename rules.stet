@@ -63,6 +63,80 @@ fn row(inputs: [Size], state: [Bool]) -> Int {
   number
 }
 
+// Whether the rule gives `value` in some state that has the fixed nodes' values.
+pub fn Rule.can_give(self, value: Bool, fixed: [Bool?]) -> Bool {
+  claim every state: State {
+    if agrees(state, fixed) and @says(state) == value { result }
+  }
+
+  match @logic {
+    // The node's own value can be an input and also settle a tie, so each is tried in turn.
+    :threshold(threshold) => [false, true].any(
+      own => fixed[@node] != not own
+        and threshold.decide(@best_total(threshold.weights, value, fixed, own), own) == value
+    )
+    :truth_table(outputs) => @has_row(outputs, value, fixed, 0, 0)
+  }
+}
+
+// Returns the highest total that the inputs can have if `value` is on, and the lowest if it's off.
+fn Rule.best_total(self, weights: [Int], value: Bool, fixed: [Bool?], own: Bool) -> i128 {
+  claim every state: State {
+    if agrees(state, fixed) and is_on(state, @node) == own {
+      favors(value, result, exact_total(@inputs, weights, state))
+    }
+  }
+
+  var sum: i128 = 0
+  for at, input in @inputs {
+    invariant every state: State {
+      if agrees(state, fixed) and is_on(state, @node) == own {
+        favors(value, sum, exact_total(@inputs[..at], weights, state))
+      }
+    }
+
+    is_counted = if input == @node { own } else { fixed[input] else ((weights[at] > 0) == value) }
+    sum += if is_counted { weights[at] } else { 0 }
+  }
+
+  sum
+}
+
+spec fn favors(value: Bool, best: Int, other: Int) -> Bool {
+  if value { best >= other } else { best <= other }
+}
+
+// Whether a row that the fixed nodes allow has `value`, among the rows whose first `done` inputs
+// spell `prefix` in binary.
+fn Rule.has_row(
+  self,
+  outputs: [Bool],
+  value: Bool,
+  fixed: [Bool?],
+  done: Size,
+  prefix: Int,
+) -> Bool {
+  require done <= @inputs.size
+  decreases @inputs.size - done
+  claim every state: State {
+    if agrees(state, fixed) and exact_row(@inputs[..done], state) == prefix {
+      result or is_on(outputs, exact_row(@inputs, state)) != value
+    }
+  }
+
+  if done == @inputs.size { return outputs[prefix] == value }
+  input = fixed[@inputs[done]]
+
+  // allow(deep-input): Each level doubles the table, so there can only be a few dozen.
+  (input != true and @has_row(outputs, value, fixed, done + 1, 2 * prefix))
+    or (input != false and @has_row(outputs, value, fixed, done + 1, 2 * prefix + 1))
+}
+
+// The state has a value for each node, and each node that's fixed has its fixed value.
+pub spec fn agrees(state: [Bool], fixed: [Bool?]) -> Bool {
+  state.size == fixed.size and every node, value in fixed { value is none or value == state[node] }
+}
+
 // What a rule means, for the claims here and in other modules.
 pub spec fn Rule.says(self, state: [Bool]) -> Bool {
   match @logic {

@@ -1,4 +1,4 @@
-import settle { Complete, Hold, Network, Options, Update }
+import settle { Complete, Hold, Network, Node, Options, Update }
 import ./examples { digits, mammal, ring, toggle, yeast }
 
 test "a toggle that updates together has two steady states and a cycle" {
@@ -30,7 +30,7 @@ test "a network with no nodes has one steady state" {
 
 test "yeast has its seven published steady states, with their published counts" {
   network = yeast()
-  report = settle.explore(network, Options { update: :together })
+  report = settle.explore(network, Options { update: :together, fix_forced: false })
   expect report.patterns.all(pattern => pattern.is_steady())
   expect report.patterns.map(pattern => pattern.starts.number()) == [1764, 151, 109, 9, 7, 7, 1]
   expect network.names_on(report.patterns[0].states[0]) == ["Cdh1", "Sic1"]
@@ -41,4 +41,25 @@ test "the mammalian cell cycle has its published rest state and cycle" {
   report = settle.explore(mammal(), Options { update })
   expect report.patterns.map(pattern => (pattern.states.size, pattern.starts))
     == [(1, :exact(512)), (cycle_size, :exact(512))]
+}
+
+test "yeast has the same steady states once its starting signal is fixed off" {
+  fixed = settle.explore(yeast(), Options { update: :together })
+  whole = settle.explore(yeast(), Options { update: :together, fix_forced: false })
+  expect fixed.fixed[0] == false
+  expect fixed.coverage == :complete(Complete { starts: 1024, undecided: 0 })
+  expect Set.of(fixed.patterns.map(pattern => pattern.states))
+    == Set.of(whole.patterns.map(pattern => pattern.states))
+}
+
+test "one hold can fix a large network, which is then counted exactly" {
+  options = Options { update: each(Update.all), holds: [Hold.on("n150")], budget: 1 }
+  report = settle.explore(ring(200), options)
+  expect report.fixed == List<Bool?>.filled_by(200, node => node % 2 == 0)
+  expect report.patterns.map(pattern => pattern.starts) == [:exact(1)]
+}
+
+test "a node is forced if its weight on itself outvotes keeping its value" {
+  network = Network.new([Node.threshold("a", [("a", -1)], 0, :keep)])
+  expect settle.explore(network, Options { update: :together }).fixed == [false]
 }

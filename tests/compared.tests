@@ -1,6 +1,6 @@
 // Compares the package with the model, on random networks.
 
-import settle { Complete, Report, State, Update }
+import settle { Complete, Options, Report, State, Update }
 import ./model { Model, states_with }
 
 fn sorted_patterns(report: Report) -> List<List<State>> {
@@ -29,11 +29,15 @@ fn expect_true_patterns(model: Model, report: Report) {
   }
 }
 
-test "a complete report has the model's patterns and counts" (seed: Int, update: Update) {
+test "a complete report has the model's patterns and counts" (
+  seed: Int,
+  update: Update,
+  fix_forced: Bool,
+) {
   model = Model.random(seed, update)
-  report = settle.explore(model.network(), model.options())
+  report = settle.explore(model.network(), Options { ..model.options(), fix_forced })
   expect_true_patterns(model, report)
-  expect report.fixed == model.held
+  expect report.fixed == if fix_forced { model.forced() } else { model.held }
   expect Set.of(sorted_patterns(report)) == model.patterns()
 
   all_endings = model.endings()

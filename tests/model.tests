@@ -113,3 +113,17 @@ pub fn Model.endings(self) -> Map<State, Set<List<State>>> {
 pub fn Model.patterns(self) -> Set<List<State>> {
   Set.of(@endings().values().flat_map(patterns => patterns.keys()))
 }
+
+// The held nodes, and then each node that gets the same value from every state that's left.
+pub fn Model.forced(self) -> List<Bool?> {
+  var fixed = copy @held
+  for _ in @parts {
+    states = states_with(fixed)
+    for node, _ in @parts {
+      values = Set.of(states.map(state => @value(state, node)))
+      if values.size == 1 { fixed[node] = values.has(true) }
+    }
+  }
+
+  fixed
+}
