@@ -4,7 +4,8 @@ import ./census
 import ./dynamics { Dynamics, Hold, Update }
 import ./forcing
 import ./networks { Network }
-import ./reports { Count, Finding, Pattern, Report }
+import ./reports { Count, Coverage, Finding, Pattern, Report }
+import ./sampling
 
 // A number of states. The upper limit is the most that the graph library can number.
 pub type Budget = Int where 1 <= it <= 1 << 30
@@ -13,25 +14,34 @@ pub data Options {
   update: Update,
   holds: List<Hold> = [],
 
-  // The most states to explore. Time and memory grow in step with it.
+  // The most states to explore. If there are more starting states than this, they're sampled.
   budget: Budget = 100_000,
 
   // Whether to fix the nodes whose rules can give only one answer, as well as the held ones. The
   // final patterns are the same either way, but each fixed node halves the starting states.
   fix_forced: Bool = true,
-}
 
-pub data OverBudget {}
+  // Chooses the random runs of a sample. The same seed gives the same report.
+  seed: Int = 0,
+}
 
 // Returns the patterns that the network can never leave.
 pub fn explore(network: Network, options: Options) -> Report {
   dynamics = Dynamics.new(network, options.holds, options.update)
   fixed = if options.fix_forced { forcing.fix(dynamics) } else { dynamics.held }
-  if not fits(fixed.count(value => value is none), options.budget) { fail OverBudget {} }
+  (findings, coverage) = search(dynamics, fixed, options)
+  patterns = patterns_of(dynamics, findings, is_exact: coverage is :complete(_))
+  Report { names: network.names, fixed, patterns, coverage }
+}
 
-  (findings, complete) = census.explore(dynamics, fixed)
-  patterns = patterns_of(dynamics, findings, is_exact: true)
-  Report { names: network.names, fixed, patterns, coverage: :complete(complete) }
+fn search(dynamics: Dynamics, fixed: [Bool?], options: Options) -> (List<Finding>, Coverage) {
+  if fits(fixed.count(value => value is none), options.budget) {
+    (findings, complete) = census.explore(dynamics, fixed)
+    (findings, :complete(complete))
+  } else {
+    (findings, sample) = sampling.explore(dynamics, fixed, options.budget, options.seed)
+    (findings, :sample(sample))
+  }
 }
 
 // Whether the budget covers every state of this many free nodes.

@@ -20,7 +20,8 @@ pub data Pattern {
   // An example of a way in, one update at a time. Its last state is the first of `states`.
   route: List<State>,
 
-  // If exact, the starting states that can end nowhere else, its own states included.
+  // If exact, the starting states that can end nowhere else, its own states included. If sampled,
+  // the runs that ended here.
   starts: Count,
 }
 
@@ -30,7 +31,12 @@ pub fn Pattern.is_steady(self) -> Bool { @states.size == 1 }
 // on the order of updates.
 pub data Complete { starts: Size, undecided: Size }
 
-pub type Coverage = complete(Complete)
+// The budget only allowed runs from some random starting states, so patterns may be missing. An
+// unfinished run used up its share of the budget before it had found all of a pattern. `explored`
+// adds up the states that each run was in.
+pub data Sample { runs: Size, unfinished: Size, explored: Size }
+
+pub type Coverage = complete(Complete) | sample(Sample)
 
 pub data Report {
   // A State has a value for each of these nodes, in this order.

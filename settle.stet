@@ -9,8 +9,6 @@ import ./networks
 import ./reports
 import ./rules
 
-pub type OverBudget = exploring.OverBudget
-
 pub type State = rules.State
 pub type Tie = rules.Tie
 pub type Node = networks.Node
@@ -30,9 +28,10 @@ pub type Pattern = reports.Pattern
 pub type Count = reports.Count
 pub type Coverage = reports.Coverage
 pub type Complete = reports.Complete
+pub type Sample = reports.Sample
 
 // Returns the patterns that the network can never leave, each with a route into it and a count of
 // the starting states that end there.
-pub fn explore(network: Network, options: Options) -> Report fails HoldError | OverBudget {
+pub fn explore(network: Network, options: Options) -> Report fails HoldError {
   exploring.explore(network, options)
 }

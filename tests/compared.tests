@@ -52,3 +52,20 @@ test "a complete report has the model's patterns and counts" (
     expect (pattern.route.size > 1) == (endings.count(ends => ends.has(states)) > states.size)
   }
 }
+
+test "a report is complete only if the budget covers every start" (
+  seed: Int,
+  update: Update,
+  spare: u8,
+) {
+  model = Model.random(seed, update)
+  budget = 1 + spare % 64
+  report =
+    settle.explore(model.network(), Options { ..model.options(), budget, seed, fix_forced: false })
+  expect_true_patterns(model, report)
+
+  is_covered = states_with(model.held).size <= budget
+  expect (report.coverage is :complete(_)) == is_covered
+  expect report.patterns.all(pattern => (pattern.starts is :exact(_)) == is_covered)
+  expect report.patterns.sum(pattern => pattern.states.size) <= budget
+}
