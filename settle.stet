@@ -4,6 +4,7 @@
 pub module
 
 import ./dynamics
+import ./effects
 import ./exploring
 import ./networks
 import ./reports
@@ -30,8 +31,23 @@ pub type Coverage = reports.Coverage
 pub type Complete = reports.Complete
 pub type Sample = reports.Sample
 
+pub type Comparison = effects.Comparison
+pub type Effect = effects.Effect
+pub type Verdict = effects.Verdict
+
 // Returns the patterns that the network can never leave, each with a route into it and a count of
 // the starting states that end there.
 pub fn explore(network: Network, options: Options) -> Report fails HoldError {
   exploring.explore(network, options)
+}
+
+// Explores the network as the options say, and then once more with each of these holds added by
+// itself. Each exploration gets the whole budget.
+pub fn try_holds(network: Network, options: Options, holds: [Hold]) -> Comparison fails HoldError {
+  effects.try_holds(network, options, holds)
+}
+
+// Tries holding each node off and on, apart from those that the options hold already.
+pub fn try_every_hold(network: Network, options: Options) -> Comparison fails HoldError {
+  try_holds(network, options, effects.every_hold(network, options))
 }

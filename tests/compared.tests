@@ -69,3 +69,44 @@ test "a report is complete only if the budget covers every start" (
   expect report.patterns.all(pattern => (pattern.starts is :exact(_)) == is_covered)
   expect report.patterns.sum(pattern => pattern.states.size) <= budget
 }
+
+// The patterns' states with one node left out.
+fn without(node: Size, patterns: [List<State>]) -> List<List<State>> {
+  patterns.map(
+    states => Set.of(states.map(state => state[..node] + state[node + 1..])).keys().sorted()
+  )
+}
+
+fn positions_missing(patterns: [List<State>], others: [List<State>]) -> List<Size> {
+  List<Size>.filled_by(patterns.size, at => at).filter(at => not others.has(patterns[at]))
+}
+
+test "a hold loses and gains what the model says, with any budget" (
+  seed: Int,
+  update: Update,
+  spare: u8,
+) {
+  model = Model.random(seed, update)
+  comparison =
+    settle.try_every_hold(model.network(), Options { ..model.options(), budget: 1 + spare % 32 })
+  expect comparison.effects.size == 2 * model.held.count(value => value is none)
+
+  true_patterns = model.patterns().keys()
+  for effect in comparison.effects {
+    node = comparison.baseline.names.find(effect.hold.node) else panic("it's one of the nodes")
+    var held_model = copy model
+    held_model.held[node] = effect.hold.is_on
+    expect_true_patterns(held_model, effect.report)
+
+    (before, after) = (without(node, true_patterns), without(node, held_model.patterns().keys()))
+    expect effect.lost
+      == positions_missing(without(node, sorted_patterns(comparison.baseline)), after)
+    expect effect.gained == positions_missing(without(node, sorted_patterns(effect.report)), before)
+    match effect.verdict {
+      :changed => expect Set.of(before) != Set.of(after)
+      :unchanged => expect Set.of(before) == Set.of(after)
+      :no_change_found =>
+        expect [comparison.baseline, effect.report].any(report => report.coverage is :sample(_))
+    }
+  }
+}
