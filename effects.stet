@@ -29,6 +29,25 @@ pub data Effect {
 
 pub data Comparison { baseline: Report, effects: List<Effect> }
 
+// A summary, with a line for each hold, and then one for each pattern that it loses or gains.
+pub Comparison is Shown {
+  fn text(self) -> Text {
+    var lines = List<Text>()
+    for effect in @effects {
+      lines.push("Holding {effect.hold}: {effect.verdict.name.replace("_", " ")}")
+      for at in effect.lost {
+        lines.push("- lost: {@baseline.describe(@baseline.patterns[at])}")
+      }
+
+      for at in effect.gained {
+        lines.push("- gained: {effect.report.describe(effect.report.patterns[at])}")
+      }
+    }
+
+    lines.join("\n")
+  }
+}
+
 pub fn try_holds(network: Network, options: Options, holds: [Hold]) -> Comparison fails HoldError {
   claim if succeeds {
     every effect in result.effects {

@@ -27,6 +27,12 @@ pub data Pattern {
 
 pub fn Pattern.is_steady(self) -> Bool { @states.size == 1 }
 
+// The value that a node has throughout the pattern, or none if it varies.
+pub fn Pattern.value_of(self, node: Size) -> Bool? {
+  is_on = @states[0][node]
+  if @states.all(state => state[node] == is_on) { is_on } else { none }
+}
+
 // Every starting state was explored. An undecided one can end in more than one pattern, depending
 // on the order of updates.
 pub data Complete { starts: Size, undecided: Size }
@@ -48,6 +54,58 @@ pub data Report {
   // Those with the most starts come first.
   patterns: List<Pattern>,
   coverage: Coverage,
+}
+
+pub Count is Shown {
+  fn text(self) -> Text {
+    match self {
+      :exact(number) => "exactly {number.with_noun("start", "starts")}"
+      :sampled(number) => number.with_noun("sampled run", "sampled runs")
+    }
+  }
+}
+
+pub Coverage is Shown {
+  fn text(self) -> Text {
+    match self {
+      :complete(complete) => {
+        all = "Explored every starting state ({complete.starts.with_commas()})."
+        if complete.undecided == 0 { return all }
+        "{all} The order of updates decides the outcome for {complete.undecided.with_commas()} of them."
+      }
+      :sample(sample) => "A sample of {sample.runs.with_noun("run", "runs")} ({sample.unfinished.with_commas()} unfinished). Patterns may be missing."
+    }
+  }
+}
+
+// A summary, with a line for each pattern.
+pub Report is Shown {
+  fn text(self) -> Text {
+    var lines: List<Text> = ["{@coverage}"]
+    if @fixed.any(value => value is not none) {
+      lines.push("Fixed on: {@names_with(true, @fixed)}. Fixed off: {@names_with(false, @fixed)}.")
+    }
+
+    for pattern in @patterns { lines.push("- {pattern.starts}: {@describe(pattern)}") }
+    lines.join("\n")
+  }
+}
+
+// Says which nodes are on throughout one of this report's patterns, and which vary.
+pub fn Report.describe(self, pattern: Pattern) -> Text {
+  values = List.filled_by(@names.size, node => pattern.value_of(node))
+  on = "{@names_with(true, values)} on"
+  if pattern.is_steady() { return "steady with {on}" }
+  "cycles through {pattern.states.size.with_commas()} states with {on} and {@names_with(none, values)} varying"
+}
+
+fn Report.names_with(self, wanted: Bool?, values: [Bool?]) -> Text {
+  var names = List<Str>()
+  for node, name in @names {
+    if values[node] == wanted { names.push(name) }
+  }
+
+  if names.is_empty() { "nothing" } else { names.join(", ") }
 }
 
 // A search's way of naming a final pattern: these turns lead into it from `start`.

@@ -1,0 +1,41 @@
+import settle { Hold, Network, Node, Options }
+import ./examples { ring, toggle }
+
+test "a complete report says that its counts are exact" {
+  expect "{settle.explore(toggle(), Options { update: :together })}" == """
+    Explored every starting state (4).
+    - exactly 2 starts: cycles through 2 states with nothing on and a, b varying
+    - exactly 1 start: steady with a on
+    - exactly 1 start: steady with b on
+    """
+}
+
+test "a report names its fixed nodes" {
+  expect "{settle.explore(ring(3), Options { update: :together, holds: [Hold.on("n0")] })}" == """
+    Explored every starting state (1).
+    Fixed on: n0, n2. Fixed off: n1.
+    - exactly 1 start: steady with n0, n2 on
+    """
+}
+
+test "a sample says that it's one" {
+  text = "{settle.explore(ring(5), Options { update: :one_at_a_time, budget: 31 })}"
+  expect text.starts_with("A sample of ") and text.contains("Patterns may be missing.")
+  expect text.contains(" sampled runs: cycles through 10 states") and not text.contains("exact")
+}
+
+test "a comparison says what each hold does" {
+  expect "{settle.try_holds(ring(3), Options { update: :one_at_a_time }, [Hold.off("n0")])}" == """
+    Holding n0 off: changed
+    - lost: cycles through 6 states with nothing on and n0, n1, n2 varying
+    - gained: steady with n1 on
+    """
+}
+
+test "an error names the node at fault" {
+  expect (Network.new([Node.threshold("a", [("b", 1)], 0)]).names[0] catch e { "{e}" })
+    == "a depends on b, which isn't a node"
+  options = Options { update: :together, holds: [Hold.on("c")] }
+  expect ("{settle.explore(toggle(), options)}" catch e { "{e}" })
+    == "can't hold c, which isn't a node"
+}
