@@ -9,6 +9,9 @@ import ./rules { State }
 
 // No update may change a node that's fixed.
 pub fn explore(dynamics: Dynamics, fixed: [Bool?]) -> (List<Finding>, Complete) {
+  claim result.1.starts == 1 << fixed.count(value => value is none)
+  claim result.0.sum(finding => finding.count) + result.1.undecided == result.1.starts
+
   space = Space.new(fixed)
   updates = space.updates(dynamics)
   components = updates.strongly_connected_components()
@@ -23,6 +26,8 @@ pub fn explore(dynamics: Dynamics, fixed: [Bool?]) -> (List<Finding>, Complete) 
 type Space { first: State, free: List<Size> }
 
 fn Space.new(fixed: [Bool?]) -> Space {
+  claim result.free.size == fixed.count(value => value is none)
+
   var free = List<Size>()
   for node, value in fixed {
     if value is none { free.push(node) }
@@ -37,6 +42,8 @@ fn Space.load(self, edit state: State, number: Int) {
 
 // A steady state has no edges.
 fn Space.updates(self, dynamics: Dynamics) -> Graph {
+  claim result.node_count == 1 << @free.size
+
   var state = copy @first
   Graph.filled_by(1 << @free.size, (edit edges, number) => {
     @load(edit state, number)
@@ -55,6 +62,8 @@ fn Space.updates(self, dynamics: Dynamics) -> Graph {
 }
 
 fn Space.finding(self, route: [u32], count: Size) -> Finding {
+  claim result.count == count
+
   var start = copy @first
   @load(edit start, route[0])
   turns = List.filled_by(route.size - 1, at => @free[(route[at] ^ route[at + 1]).trailing_zeros()])
@@ -94,6 +103,8 @@ fn find_fates(updates: Graph, components: Components) -> Fates {
 
 // Returns the number of states that end in each pattern, and the number that are undecided.
 fn tally(labels: [u32], fates: Fates) -> (List<Size>, Size) {
+  claim result.0.sum() + result.1 == labels.size
+
   var counts = List<Size>.filled(fates.finals.size, 0), undecided: Size = 0
   for component in labels {
     match fates.by_component[component] {

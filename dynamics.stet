@@ -31,6 +31,10 @@ pub data Dynamics { rules: List<Rule>, held: List<Bool?>, update: Update }
   where held.size == rules.size
 
 pub fn Dynamics.new(network: Network, holds: [Hold], update: Update) -> Dynamics fails HoldError {
+  claim fails == any hold in holds {
+    not network.names.has(hold.node) or holds.has(Hold { ..hold, is_on: not hold.is_on })
+  }
+
   claim if succeeds { result.rules == network.rules and result.update == update }
 
   // Every hold is applied, and no other node is held.

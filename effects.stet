@@ -50,17 +50,30 @@ pub Comparison is Shown {
 
 pub fn try_holds(network: Network, options: Options, holds: [Hold]) -> Comparison fails HoldError {
   claim if succeeds {
-    every effect in result.effects {
-      (effect.verdict is :changed) == (effect.lost.size + effect.gained.size > 0)
-        and if effect.verdict is :unchanged {
-          result.baseline.coverage is :complete(_) and effect.report.coverage is :complete(_)
-        }
+    result.baseline == explore(network, options) and result.effects.size == holds.size
+  }
+
+  claim if succeeds {
+    every at, effect in result.effects {
+      effect.hold == holds[at]
+        and effect.report == explore(network, with_hold(options, holds[at]))
+        and is_justified(effect, result.baseline)
     }
   }
 
   baseline = explore(network, options)
-  effects = holds.map(hold => effect_of(hold, network, options, baseline))
+  var effects = List<Effect>()
+  for hold in holds { effects.push(effect_of(hold, network, options, baseline)) }
   Comparison { baseline, effects }
+}
+
+// A change comes with a pattern that was lost or gained, and "unchanged" needs two complete
+// reports.
+spec fn is_justified(effect: Effect, baseline: Report) -> Bool {
+  (effect.verdict is :changed) == (effect.lost.size + effect.gained.size > 0)
+    and if effect.verdict is :unchanged {
+      baseline.coverage is :complete(_) and effect.report.coverage is :complete(_)
+    }
 }
 
 // Returns an off hold and an on hold for each node that isn't held already.
@@ -71,16 +84,20 @@ pub fn every_hold(network: Network, options: Options) -> List<Hold> {
 
 fn effect_of(hold: Hold, network: Network, options: Options, baseline: Report) -> Effect
     fails HoldError {
-  holds = options.holds + [hold]
-  report = explore(network, Options { ..options, holds })
+  held = with_hold(options, hold)
+  report = explore(network, held)
 
   node = network.names.find(hold.node) else panic("explore refuses a hold on an unknown node")
-  lost = missing_from(Dynamics.new(network, holds, options.update), baseline.patterns, node)
+  lost = missing_from(Dynamics.new(network, held.holds, held.update), baseline.patterns, node)
   gained = missing_from(Dynamics.new(network, options.holds, options.update), report.patterns, node)
 
   is_complete = baseline.coverage is :complete(_) and report.coverage is :complete(_)
   verdict = verdict_for(lost.size + gained.size > 0, is_complete)
   Effect { hold, report, lost, gained, verdict }
+}
+
+fn with_hold(options: Options, hold: Hold) -> Options {
+  Options { ..options, holds: options.holds + [hold] }
 }
 
 table verdict_for(has_difference: Bool, is_complete: Bool) -> Verdict {

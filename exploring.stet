@@ -1,10 +1,11 @@
 // Explores a network, and turns what the search found into a report.
 
 import ./census
-import ./dynamics { Dynamics, Hold, Update }
+import ./dynamics { Dynamics, Hold, HoldError, Update }
 import ./forcing
 import ./networks { Network }
 import ./reports { Count, Coverage, Finding, Pattern, Report }
+import ./rules { agrees }
 import ./sampling
 
 // A number of states. The upper limit is the most that the graph library can number.
@@ -26,7 +27,34 @@ pub data Options {
 }
 
 // Returns the patterns that the network can never leave.
-pub fn explore(network: Network, options: Options) -> Report {
+pub fn explore(network: Network, options: Options) -> Report fails HoldError {
+  claim if Dynamics.new(network, options.holds, options.update) returns allowed {
+    succeeds and every pattern in result.patterns { is_sound(allowed, pattern) }
+  }
+
+  // A held node never changes.
+  claim if succeeds {
+    every hold in options.holds {
+      network.names.find(hold.node) is some(node) and every pattern in result.patterns {
+        (every state in pattern.route { state[node] == hold.is_on })
+          and every state in pattern.states { state[node] == hold.is_on }
+      }
+    }
+  }
+
+  // A count is exact only in a complete report, and the counts account for every start or run.
+  claim if succeeds {
+    (every pattern in result.patterns {
+      (pattern.starts is :exact(_)) == (result.coverage is :complete(_))
+    })
+      and accounts_for(
+        result.coverage,
+        result.patterns.sum(pattern => pattern.starts.number()),
+        result.fixed,
+        options.budget,
+      )
+  }
+
   dynamics = Dynamics.new(network, options.holds, options.update)
   fixed = if options.fix_forced { forcing.fix(dynamics) } else { dynamics.held }
   (findings, coverage) = search(dynamics, fixed, options)
@@ -35,6 +63,8 @@ pub fn explore(network: Network, options: Options) -> Report {
 }
 
 fn search(dynamics: Dynamics, fixed: [Bool?], options: Options) -> (List<Finding>, Coverage) {
+  claim accounts_for(result.1, result.0.sum(finding => finding.count), fixed, options.budget)
+
   if fits(fixed.count(value => value is none), options.budget) {
     (findings, complete) = census.explore(dynamics, fixed)
     (findings, :complete(complete))
@@ -48,6 +78,13 @@ fn search(dynamics: Dynamics, fixed: [Bool?], options: Options) -> (List<Finding
 fn fits(free_count: Size, budget: Budget) -> Bool { free_count <= 30 and 1 << free_count <= budget }
 
 fn patterns_of(dynamics: Dynamics, take findings: List<Finding>, is_exact: Bool) -> List<Pattern> {
+  claim every pattern in result {
+    is_sound(dynamics, pattern) and (pattern.starts is :exact(_)) == is_exact
+  }
+
+  claim result.sum(pattern => pattern.starts.number())
+    == (old findings).sum(finding => finding.count)
+
   findings.sort_by_int(finding => -finding.count)
   findings.map(finding => {
     starts: Count = if is_exact { :exact(finding.count) } else { :sampled(finding.count) }
@@ -58,6 +95,30 @@ fn patterns_of(dynamics: Dynamics, take findings: List<Finding>, is_exact: Bool)
 // The route and the states are worked out from the rules again, so no mistake in a search could
 // make a pattern that isn't closed.
 fn pattern_of(dynamics: Dynamics, finding: Finding, starts: Count) -> Pattern {
+  claim is_sound(dynamics, result) and result.starts == starts
+
   route = dynamics.route(finding.start, finding.turns)
   Pattern { states: dynamics.reachable(route[route.size - 1]), route, starts }
+}
+
+// The pattern is closed, its route leads into it, and both keep the held nodes at their values.
+spec fn is_sound(dynamics: Dynamics, pattern: Pattern) -> Bool {
+  dynamics.is_closed(pattern.states)
+    and dynamics.is_route(pattern.route)
+    and pattern.route.last() is some(entry)
+    and pattern.states.first() == entry
+    and (every state in pattern.route { agrees(state, dynamics.held) })
+    and every state in pattern.states { agrees(state, dynamics.held) }
+}
+
+// A report is complete just if the budget covers every way to set the free nodes. `counted` is the
+// total of its patterns' counts.
+spec fn accounts_for(coverage: Coverage, counted: Int, fixed: [Bool?], budget: Int) -> Bool {
+  starts = 1 << fixed.count(value => value is none)
+  match coverage {
+    :complete(complete) =>
+      starts <= budget and complete.starts == starts and counted + complete.undecided == starts
+    :sample(sample) =>
+      starts > budget and sample.explored == budget and counted + sample.unfinished == sample.runs
+  }
 }
