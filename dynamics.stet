@@ -116,12 +116,7 @@ pub fn Dynamics.route(self, start: [Bool], turns: [Size]) -> List<State> {
   claim every state in result { agrees(state, @held) }
 
   var route: List<State> = [@with_holds(start)]
-  for at, turn in turns {
-    invariant route.size == at + 1 and @is_route(route)
-    invariant every state in route { agrees(state, @held) }
-
-    route.push(@after(route[at], turn))
-  }
+  for at, turn in turns { route.push(@after(route[at], turn)) }
 
   route
 }

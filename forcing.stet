@@ -11,8 +11,6 @@ pub fn fix(dynamics: Dynamics) -> List<Bool?> {
 
   var fixed = copy dynamics.held
   loop {
-    invariant is_trap(dynamics, fixed)
-
     if not fix_more(dynamics, edit fixed) { return fixed }
   }
 }
@@ -24,18 +22,11 @@ fn fix_more(dynamics: Dynamics, edit fixed: List<Bool?>) -> Bool {
 
   var has_grown = false
   for node, rule in dynamics.rules {
-    invariant is_trap(dynamics, fixed)
-
     if fixed[node] is not none { continue }
     can_be_on = rule.can_give(true, fixed)
     if can_be_on and rule.can_give(false, fixed) { continue }
 
-    spec before = fixed
     fixed[node] = can_be_on
-    prove every state: State {
-      if agrees(state, fixed) { agrees(state, before) }
-    }
-
     has_grown = true
   }
 

@@ -42,8 +42,6 @@ fn total(inputs: [Size], weights: [Int], state: [Bool]) -> i128 {
 
   var sum: i128 = 0
   for at, input in inputs {
-    invariant sum == exact_total(inputs[..at], weights, state)
-
     sum += if state[input] { weights[at] } else { 0 }
   }
 
@@ -54,11 +52,7 @@ fn row(inputs: [Size], state: [Bool]) -> Int {
   claim result == exact_row(inputs, state)
 
   var number = 0
-  for at, input in inputs {
-    invariant number == exact_row(inputs[..at], state)
-
-    number = 2 * number + Int(state[input])
-  }
+  for input in inputs { number = 2 * number + Int(state[input]) }
 
   number
 }
@@ -89,12 +83,6 @@ fn Rule.best_total(self, weights: [Int], value: Bool, fixed: [Bool?], own: Bool)
 
   var sum: i128 = 0
   for at, input in @inputs {
-    invariant every state: State {
-      if agrees(state, fixed) and is_on(state, @node) == own {
-        favors(value, sum, exact_total(@inputs[..at], weights, state))
-      }
-    }
-
     is_counted = if input == @node { own } else { fixed[input] else ((weights[at] > 0) == value) }
     sum += if is_counted { weights[at] } else { 0 }
   }

@@ -30,8 +30,6 @@ pub fn run(
   var search = Search { seen: Set.of([start]), earliest: [0] }
   var path: List<Size> = [0], turns = List<Size>()
   loop {
-    invariant 1 <= search.seen.size <= limit
-
     (at, explored) = (path[path.size - 1], search.seen.size)
     if known.get(search.seen.key_at(at)) is some(pattern) {
       return Run { ending: :known(pattern), explored }

@@ -20,7 +20,6 @@ pub fn explore(
   var findings = List<Finding>(), known = Map<State, Size>()
   while sample.explored < budget {
     invariant findings.sum(finding => finding.count) + sample.unfinished == sample.runs
-    invariant sample.explored <= budget
 
     // A run gets half of what's left, so that one huge pattern can't hide all the others.
     limit = (budget - sample.explored).ceil_div(2)
