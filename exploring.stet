@@ -32,6 +32,11 @@ pub fn explore(network: Network, options: Options) -> Report fails HoldError {
     succeeds and every pattern in result.patterns { is_sound(allowed, pattern) }
   }
 
+  // No update changes a node that the report calls fixed.
+  claim if Dynamics.new(network, options.holds, options.update) returns allowed {
+    succeeds and forcing.is_trap(allowed, result.fixed)
+  }
+
   // A held node never changes.
   claim if succeeds {
     every hold in options.holds {
