@@ -1,4 +1,4 @@
-import ./tests/model { Model }
+import ./tests/model { Model, states_with }
 import ./dynamics { Update }
 
 test "a run from any state ends in a pattern that the model allows" (seed: Int, update: Update) {
@@ -9,5 +9,36 @@ test "a run from any state ends in a pattern that the model allows" (seed: Int, 
     :arrived(arrival) = run(dynamics, start, 64, Map(), edit rng).ending else panic("it has room")
     expect patterns.has(arrival.states.sorted())
     expect dynamics.route(start, arrival.turns).last() == arrival.states[0]
+  }
+}
+
+// The states that a network goes through if its nodes update together, up to the first repeat.
+fn trail(model: Model, start: State) -> List<State> {
+  var seen = Set.of([start])
+  while seen.add(model.next_states(seen.key_at(seen.size - 1))[0]) {}
+  seen.into_list()
+}
+
+test "a run counts each state that it's in, up to a known pattern or its limit" (seed: Int) {
+  model = Model.random(seed, :together)
+  dynamics = Dynamics.new(model.network(), model.options().holds, :together)
+  var rng = random.new(seed), known = Map<State, Size>()
+  for number, states in model.patterns().keys() {
+    for state in states { known[state] = number }
+  }
+
+  for start in states_with(model.held) {
+    states = trail(model, start)
+    fresh = run(dynamics, start, states.size, Map(), edit rng)
+    expect fresh.ending is :arrived(_) and fresh.explored == states.size
+
+    entry = states.find_where(state => known.has(state)) else panic("it ends in a pattern")
+    expect run(dynamics, start, 64, known, edit rng)
+      == Run { ending: :known(known[states[entry]]), explored: entry + 1 }
+
+    if states.size > 1 {
+      expect run(dynamics, start, states.size - 1, Map(), edit rng)
+        == Run { ending: :unfinished, explored: states.size - 1 }
+    }
   }
 }
