@@ -1,5 +1,6 @@
 import settle { Hold, Network, Node, Options, Update }
-import ./examples { digits, mammal, ring, toggle }
+import ./examples { digits, flippers, mammal, ring, toggle }
+import ./model { Model }
 
 // The lamp shows the switch, and nothing depends on the lamp.
 fn lamp() -> Network {
@@ -52,4 +53,42 @@ test "a node that's held already is skipped, and can't be held the other way" {
   expect settle.try_holds(toggle(), options, [Hold.on("a")]).effects[0].verdict == :unchanged
   expect settle.try_holds(toggle(), options, [Hold.off("a")]) fails :held_both_ways("a")
   expect settle.try_holds(toggle(), options, [Hold.off("c")]) fails :unknown_node("c")
+}
+
+test "each hold is explored with the caller's options" (
+  seed: Int,
+  update: Update,
+  fix_forced: Bool,
+) {
+  model = Model.random(seed, update)
+  network = model.network()
+  for budget in [1, 2, 7, 64] {
+    options = Options { update, holds: model.options().holds, budget, fix_forced, seed }
+    comparison = settle.try_every_hold(network, options)
+    expect comparison.baseline == settle.explore(network, options)
+    for effect in comparison.effects {
+      holds = options.holds + [effect.hold]
+      expect effect.report
+        == settle.explore(network, Options { update, holds, budget, fix_forced, seed })
+    }
+  }
+}
+
+test "a large pattern that a hold leaves alone is neither lost nor gained" {
+  // The held node varies in the baseline, whose pattern is twice the size of the hold's.
+  comparison = settle.try_holds(flippers(12), Options { update: :one_at_a_time }, [Hold.on("n5")])
+  effect = comparison.effects[0]
+  expect comparison.baseline.patterns.map(pattern => pattern.states.size) == [4_096]
+  expect effect.report.patterns.map(pattern => pattern.states.size) == [2_048]
+  expect effect.verdict == :unchanged and effect.lost.is_empty() and effect.gained.is_empty()
+}
+
+test "a large pattern is lost and another gained if a hold stops one other node" {
+  // The last node flips while the gate is on, which it is unless it's held.
+  gated = [Node.threshold("gate", [], 0), Node.threshold("last", [("gate", 1), ("last", -1)], 1)]
+  others = List.filled_by(10, at => Node.threshold("n{at}", [("n{at}", -1)], 0))
+  options = Options { update: :one_at_a_time }
+  effect = settle.try_holds(Network.new(gated + others), options, [Hold.off("gate")]).effects[0]
+  expect effect.report.patterns.map(pattern => pattern.states.size) == [1_024]
+  expect effect.verdict == :changed and effect.lost == [0] and effect.gained == [0]
 }

@@ -19,6 +19,11 @@ pub fn ring(size: Size) -> Network {
   )
 }
 
+// Each node turns itself off and on, so one at a time they can reach every state.
+pub fn flippers(size: Size) -> Network {
+  Network.new(List.filled_by(size, at => Node.threshold("n{at}", [("n{at}", -1)], 0)))
+}
+
 // The cell cycle of budding yeast, from Li, Long, Lu, Ouyang and Tang (PNAS, 2004). The nodes that
 // turn off at a tie are those that the paper gives self-degradation.
 pub fn yeast() -> Network {

@@ -1,7 +1,7 @@
 // Shapes that small random networks don't reach.
 
 import settle { Complete, Network, Node, Options, Update }
-import ./examples { ring }
+import ./examples { flippers, ring }
 
 // Counts up in binary, with n0 as the lowest bit, and stops once every node is on.
 fn counter(size: Size) -> Network {
@@ -42,9 +42,10 @@ test "every state can be a pattern of its own" {
 }
 
 test "one pattern can have every state" {
-  flippers = Network.new(List.filled_by(14, at => Node.threshold("n{at}", [("n{at}", -1)], 0)))
-  report = settle.explore(flippers, Options { update: :one_at_a_time })
-  expect report.patterns.map(pattern => pattern.states.size) == [16_384]
+  size = each(14, 16)
+  report = settle.explore(flippers(size), Options { update: :one_at_a_time })
+  expect report.patterns.map(pattern => pattern.states.size) == [1 << size]
+  expect Set.of(report.patterns[0].states).size == 1 << size
 }
 
 test "nearly every start can be undecided" {
