@@ -14,13 +14,23 @@ pub type Model { parts: List<Part>, pub held: List<Bool?>, pub update: Update }
 pub fn Model.random(seed: Int, update: Update) -> Model {
   var rng = random.new(seed)
   size = rng.between(1, 6)
-  parts = List.filled_by(size, _ => random_part(edit rng, size))
+  parts = List.filled_by(size, _ => random_part(edit rng, size, fewest_inputs: 0))
   held = List<Bool?>.filled_by(size, _ => if rng.below(6) == 0 { rng.chance(0.5) } else { none })
   Model { parts, held, update }
 }
 
-fn random_part(edit rng: Rng, size: Size) -> Part {
-  inputs = rng.sample(List<Size>.filled_by(size, node => node), rng.between(0, 4))
+// Makes a network of 7 to 11 nodes. Few are held, and each has several inputs, so that most are
+// left free.
+pub fn Model.random_wide(seed: Int, update: Update) -> Model {
+  var rng = random.new(seed)
+  size = rng.between(7, 11)
+  parts = List.filled_by(size, _ => random_part(edit rng, size, fewest_inputs: 2))
+  held = List<Bool?>.filled_by(size, _ => if rng.below(16) == 0 { rng.chance(0.5) } else { none })
+  Model { parts, held, update }
+}
+
+fn random_part(edit rng: Rng, size: Size, fewest_inputs: Size) -> Part {
+  inputs = rng.sample(List<Size>.filled_by(size, node => node), rng.between(fewest_inputs, 4))
   if rng.chance(0.5) {
     outputs = List.filled_by(1 << inputs.size, _ => rng.chance(0.5))
     return Part { inputs, kind: :truth_table(outputs) }
