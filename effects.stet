@@ -78,6 +78,11 @@ spec fn is_justified(effect: Effect, baseline: Report) -> Bool {
 
 // Returns an off hold and an on hold for each node that isn't held already.
 pub fn every_hold(network: Network, options: Options) -> List<Hold> {
+  claim every hold: Hold {
+    result.has(hold)
+      == (network.names.has(hold.node) and every held in options.holds { held.node != hold.node })
+  }
+
   names = network.names.filter(name => not options.holds.any(hold => hold.node == name))
   names.flat_map(name => [Hold.off(name), Hold.on(name)])
 }
@@ -97,6 +102,10 @@ fn effect_of(hold: Hold, network: Network, options: Options, baseline: Report) -
 }
 
 fn with_hold(options: Options, hold: Hold) -> Options {
+  // The hold is added, and every other option stays as the caller gave it.
+  claim result.holds == options.holds + [hold]
+  claim Options { ..result, holds: options.holds } == options
+
   Options { ..options, holds: options.holds + [hold] }
 }
 

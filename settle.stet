@@ -38,16 +38,28 @@ pub type Verdict = effects.Verdict
 // Returns the patterns that the network can never leave, each with a route into it and a count of
 // the starting states that end there.
 pub fn explore(network: Network, options: Options) -> Report fails HoldError {
+  claim same as exploring.explore  // The rules of a report are claimed there.
+
   exploring.explore(network, options)
 }
 
 // Explores the network as the options say, and then once more with each of these holds added by
 // itself. Each exploration gets the whole budget.
 pub fn try_holds(network: Network, options: Options, holds: [Hold]) -> Comparison fails HoldError {
+  claim same as effects.try_holds  // The rules of a comparison are claimed there.
+
   effects.try_holds(network, options, holds)
 }
 
 // Tries holding each node off and on, apart from those that the options hold already.
 pub fn try_every_hold(network: Network, options: Options) -> Comparison fails HoldError {
+  claim if effects.try_holds(network, options, effects.every_hold(network, options)) returns tried {
+    succeeds and result == tried
+  }
+
+  claim if succeeds {
+    result == effects.try_holds(network, options, effects.every_hold(network, options))
+  }
+
   try_holds(network, options, effects.every_hold(network, options))
 }
