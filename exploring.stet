@@ -32,9 +32,11 @@ pub fn explore(network: Network, options: Options) -> Report fails HoldError {
     succeeds and every pattern in result.patterns { is_sound(allowed, pattern) }
   }
 
-  // No update changes a node that the report calls fixed.
+  // No update changes a node that the report calls fixed, and every final pattern has its value.
   claim if Dynamics.new(network, options.holds, options.update) returns allowed {
-    succeeds and forcing.is_trap(allowed, result.fixed)
+    succeeds
+      and forcing.is_trap(allowed, result.fixed)
+      and forcing.loses_no_pattern(allowed, result.fixed)
   }
 
   // A held node never changes.

@@ -1,13 +1,14 @@
 // Fixes the nodes that have no choice, so that fewer states are left to explore.
 
 import ./dynamics { Dynamics }
+import ./reach { is_final, leads_to }
 import ./rules { State, agrees }
 
 // Returns the value of each node that's held or forced, and none for the others. A node is forced
 // if its rule gives only one answer, given the nodes that are already fixed. It takes that value at
 // its next update and keeps it, so it has that value in every final pattern.
 pub fn fix(dynamics: Dynamics) -> List<Bool?> {
-  claim is_trap(dynamics, result)
+  claim is_trap(dynamics, result) and loses_no_pattern(dynamics, result)
 
   var fixed = copy dynamics.held
   loop {
@@ -17,16 +18,25 @@ pub fn fix(dynamics: Dynamics) -> List<Bool?> {
 
 // Goes through the nodes once, and returns whether it fixed any.
 fn fix_more(dynamics: Dynamics, edit fixed: List<Bool?>) -> Bool {
-  proved require is_trap(dynamics, fixed)
-  claim is_trap(dynamics, fixed)
+  proved require is_trap(dynamics, fixed) and loses_no_pattern(dynamics, fixed)
+  claim is_trap(dynamics, fixed) and loses_no_pattern(dynamics, fixed)
 
   var has_grown = false
   for node, rule in dynamics.rules {
+    invariant is_trap(dynamics, fixed) and loses_no_pattern(dynamics, fixed)
+
     if fixed[node] is not none { continue }
     can_be_on = rule.can_give(true, fixed)
     if can_be_on and rule.can_give(false, fixed) { continue }
 
+    spec before = fixed
     fixed[node] = can_be_on
+    prove every state: State {
+      if agrees(state, dynamics.held) and is_final(dynamics, state) { agrees(state, fixed) }
+    } by {
+      final_states_are_trapped(dynamics, fixed, state, node)
+    }
+
     has_grown = true
   }
 
@@ -43,4 +53,31 @@ pub spec fn is_trap(dynamics: Dynamics, fixed: [Bool?]) -> Bool {
         every node, value in fixed { value is none or value == dynamics.updated_node(state, node) }
       }
     }
+}
+
+// Every state of every final pattern has the fixed nodes' values.
+pub spec fn loses_no_pattern(dynamics: Dynamics, fixed: [Bool?]) -> Bool {
+  every state: State {
+    if agrees(state, dynamics.held) and is_final(dynamics, state) { agrees(state, fixed) }
+  }
+}
+
+// The network never leaves a trap.
+pub proof fn stays_trapped(dynamics: Dynamics, fixed: [Bool?], from: [Bool], to: [Bool]) {
+  require is_trap(dynamics, fixed), agrees(from, fixed), leads_to(dynamics, from, to)
+  claim agrees(to, fixed)
+
+  reach.is_kept(dynamics, from, to, state => agrees(state, fixed))
+}
+
+// If a final state could enter a trap, it's there already, since it can come back.
+proof fn final_states_are_trapped(dynamics: Dynamics, fixed: [Bool?], state: State, turn: Int) {
+  require is_trap(dynamics, fixed), is_final(dynamics, state)
+  require state.size == dynamics.rules.size, 0 <= turn < state.size
+  require agrees(dynamics.updated(state, turn), fixed)
+  claim agrees(state, fixed)
+
+  reach.leads_by_turn(dynamics, state, turn)
+  reach.comes_back(dynamics, state, dynamics.updated(state, turn))
+  stays_trapped(dynamics, fixed, dynamics.updated(state, turn), state)
 }

@@ -1,0 +1,150 @@
+// The terms that claims use for where a network can go, and lemmas about them. Nothing here runs.
+
+import ./dynamics { Dynamics }
+import ./rules { State, agrees }
+
+// Some series of allowed updates, which may be empty, goes from one state to the other.
+pub spec fn leads_to(dynamics: Dynamics, from: [Bool], to: [Bool]) -> Bool {
+  opaque
+  any updates: Updates { leads_within(dynamics, from, to, updates.count) }
+}
+
+// A count of updates, which unlike an Int has no limit.
+spec data Updates { count: Int }
+
+spec fn leads_within(dynamics: Dynamics, from: [Bool], to: [Bool], count: Int) -> Bool {
+  decreases max(count, 0)
+
+  if count <= 0 { return from == to }
+  from.size == dynamics.rules.size and any turn in 0..from.size {
+    leads_within(dynamics, dynamics.updated(from, turn), to, count - 1)
+  }
+}
+
+// The state is in a final pattern: wherever the network goes from it, it can come back.
+pub spec fn is_final(dynamics: Dynamics, state: [Bool]) -> Bool {
+  opaque
+  every other: State {
+    if leads_to(dynamics, state, other) { leads_to(dynamics, other, state) }
+  }
+}
+
+proof fn leads_in(dynamics: Dynamics, from: [Bool], to: [Bool], updates: Updates) {
+  require leads_within(dynamics, from, to, updates.count)
+  claim leads_to(dynamics, from, to)
+}
+
+pub proof fn leads_to_itself(dynamics: Dynamics, state: [Bool]) {
+  claim leads_to(dynamics, state, state)
+
+  leads_in(dynamics, state, state, Updates { count: 0 })
+}
+
+pub proof fn leads_by_turn(dynamics: Dynamics, state: [Bool], turn: Int) {
+  require state.size == dynamics.rules.size, 0 <= turn < state.size
+  claim leads_to(dynamics, state, dynamics.updated(state, turn))
+
+  prove leads_within(dynamics, dynamics.updated(state, turn), dynamics.updated(state, turn), 0)
+
+  leads_in(dynamics, state, dynamics.updated(state, turn), Updates { count: 1 })
+}
+
+pub proof fn leads_through(dynamics: Dynamics, from: [Bool], via: [Bool], to: [Bool]) {
+  require leads_to(dynamics, from, via), leads_to(dynamics, via, to)
+  claim leads_to(dynamics, from, to)
+
+  prove every first: Updates {
+    every second: Updates {
+      if leads_within(dynamics, from, via, first.count)
+          and leads_within(dynamics, via, to, second.count) {
+        leads_to(dynamics, from, to)
+      }
+    }
+  } by {
+    counts_add(dynamics, from, via, to, first.count, second.count)
+    leads_in(dynamics, from, to, Updates { count: max(first.count, 0) + max(second.count, 0) })
+  }
+}
+
+proof fn counts_add(
+  dynamics: Dynamics,
+  from: [Bool],
+  via: [Bool],
+  to: [Bool],
+  first: Int,
+  second: Int,
+) {
+  require leads_within(dynamics, from, via, first), leads_within(dynamics, via, to, second)
+  decreases max(first, 0)
+  claim leads_within(dynamics, from, to, max(first, 0) + max(second, 0))
+
+  if first > 0 {
+    prove every turn in 0..from.size {
+      if leads_within(dynamics, dynamics.updated(from, turn), via, first - 1) {
+        leads_within(dynamics, dynamics.updated(from, turn), to, first - 1 + max(second, 0))
+      }
+    } by {
+      counts_add(dynamics, dynamics.updated(from, turn), via, to, first - 1, second)
+    }
+  }
+}
+
+// What no update can make false is true wherever the network goes.
+pub proof fn is_kept(dynamics: Dynamics, from: [Bool], to: [Bool], holds: fn([Bool]) -> Bool) {
+  require leads_to(dynamics, from, to), holds(from)
+  require every state: State {
+    if holds(state) and state.size == dynamics.rules.size {
+      every turn in 0..state.size { holds(dynamics.updated(state, turn)) }
+    }
+  }
+
+  claim holds(to) and to.size == from.size
+
+  prove every updates: Updates {
+    if leads_within(dynamics, from, to, updates.count) { holds(to) and to.size == from.size }
+  } by {
+    is_kept_within(dynamics, from, to, holds, updates.count)
+  }
+}
+
+proof fn is_kept_within(
+  dynamics: Dynamics,
+  from: [Bool],
+  to: [Bool],
+  holds: fn([Bool]) -> Bool,
+  count: Int,
+) {
+  require leads_within(dynamics, from, to, count), holds(from)
+  require every state: State {
+    if holds(state) and state.size == dynamics.rules.size {
+      every turn in 0..state.size { holds(dynamics.updated(state, turn)) }
+    }
+  }
+
+  decreases max(count, 0)
+  claim holds(to) and to.size == from.size
+
+  if count > 0 {
+    prove every turn in 0..from.size {
+      if leads_within(dynamics, dynamics.updated(from, turn), to, count - 1) {
+        holds(to) and to.size == from.size
+      }
+    } by {
+      is_kept_within(dynamics, dynamics.updated(from, turn), to, holds, count - 1)
+    }
+  }
+}
+
+pub proof fn stays_inside(dynamics: Dynamics, states: [State], from: [Bool], to: [Bool]) {
+  require dynamics.is_closed(states), states.has(from), leads_to(dynamics, from, to)
+  claim states.has(to)
+
+  is_kept(dynamics, from, to, state => states.has(state))
+}
+
+pub proof fn comes_back(dynamics: Dynamics, state: State, other: [Bool]) {
+  require is_final(dynamics, state), leads_to(dynamics, state, other)
+  claim leads_to(dynamics, other, state)
+
+  is_kept(dynamics, state, other, _ => true)
+}
