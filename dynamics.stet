@@ -114,6 +114,9 @@ pub fn Dynamics.with_holds(self, state: [Bool]) -> State {
 pub fn Dynamics.route(self, start: [Bool], turns: [Size]) -> List<State> {
   claim result.size == turns.size + 1 and @is_route(result)
   claim every state in result { agrees(state, @held) }
+  claim if agrees(start, @held) {
+    result[0] == start and result[turns.size] == @end_of(start, turns)
+  }
 
   var route: List<State> = [@with_holds(start)]
   for at, turn in turns { route.push(@after(route[at], turn)) }
@@ -183,6 +186,15 @@ pub spec fn Dynamics.updated(self, state: [Bool], turn: Int) -> [Bool] {
   } else {
     state[node]
   })
+}
+
+// The state after these turns.
+pub spec fn Dynamics.end_of(self, start: [Bool], turns: [Size]) -> [Bool] {
+  require start.size == @rules.size
+  claim result.size == start.size
+
+  last = turns.last() else return start
+  @updated(@end_of(start, turns[..turns.size - 1]), last)
 }
 
 // No allowed update leads out of these states.

@@ -29,6 +29,13 @@ pub spec fn is_final(dynamics: Dynamics, state: [Bool]) -> Bool {
   }
 }
 
+// These states are one whole final pattern: none leads out, and each leads to all the others.
+pub spec fn is_pattern(dynamics: Dynamics, states: [State]) -> Bool {
+  states.size > 0 and dynamics.is_closed(states) and every from in states {
+    every to in states { leads_to(dynamics, from, to) }
+  }
+}
+
 proof fn leads_in(dynamics: Dynamics, from: [Bool], to: [Bool], updates: Updates) {
   require leads_within(dynamics, from, to, updates.count)
   claim leads_to(dynamics, from, to)
@@ -147,4 +154,15 @@ pub proof fn comes_back(dynamics: Dynamics, state: State, other: [Bool]) {
   claim leads_to(dynamics, other, state)
 
   is_kept(dynamics, state, other, _ => true)
+}
+
+pub proof fn pattern_is_final(dynamics: Dynamics, states: [State], state: State) {
+  require is_pattern(dynamics, states), states.has(state)
+  claim is_final(dynamics, state)
+
+  prove every other: State {
+    if leads_to(dynamics, state, other) { leads_to(dynamics, other, state) }
+  } by {
+    stays_inside(dynamics, states, state, other)
+  }
 }

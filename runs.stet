@@ -1,7 +1,10 @@
 // Follows a network from one state into a final pattern, without a graph of all its states.
 
+part proofs/runs
+
 import random { Rng }
 import ./dynamics { Dynamics }
+import ./reach { is_pattern, leads_to }
 import ./rules { State }
 
 // A final pattern, and the turns that led into it.
@@ -24,27 +27,81 @@ pub fn run(
   known: Map<State, Size>,
   edit rng: Rng,
 ) -> Run {
-  require limit >= 1
+  require limit >= 1, start.size == dynamics.rules.size
   claim 1 <= result.explored <= limit
+
+  // It arrives at a whole final pattern that wasn't known, and its turns lead there.
+  claim if result.ending is :arrived(arrival) {
+    is_pattern(dynamics, arrival.states)
+      and arrival.states[0] == dynamics.end_of(start, arrival.turns)
+      and leads_to(dynamics, start, arrival.states[0])
+      and every state in arrival.states { not known.has(state) }
+  }
+
+  claim if result.ending is :known(pattern) {
+    any state: State {
+      leads_to(dynamics, start, state) and known.get(state) == pattern
+    }
+  }
+
+  // It only gives up if the start leads to more states than the limit.
+  claim if result.ending is :unfinished {
+    every states: List<State> {
+      if dynamics.is_closed(states) and states.has(start) { states.size > limit }
+    }
+  }
 
   var search = Search { seen: Set.of([start]), earliest: [0] }
   var path: List<Size> = [0], turns = List<Size>()
+  proof begins(dynamics, start)
   loop {
+    invariant 1 <= search.seen.size <= limit and search.seen.keys()[0] == start
+    invariant is_search(dynamics, search.seen.keys(), search.earliest, path, turns)
+    invariant every number, state in search.seen.keys() {
+      path.last() == number or not known.has(state)
+    }
+
     (at, explored) = (path[path.size - 1], search.seen.size)
+    spec seen = search.seen.keys()
+    proof is_at_end_of_path(dynamics, seen, search.earliest, path, turns)
     if known.get(search.seen.key_at(at)) is some(pattern) {
       return Run { ending: :known(pattern), explored }
     }
 
+    spec was = search.earliest
     if search.pick_unseen(dynamics, at, edit rng) is some((turn, next)) {
-      if explored == limit { return Run { ending: :unfinished, explored } }
+      proof keeps_done(dynamics, seen, was, search.earliest, path, turns, at)
+      proof goes_on(dynamics, seen, search.earliest, path, turns, turn, next, explored)
+      if explored == limit {
+        prove every states: List<State> {
+          if dynamics.is_closed(states) and states.has(start) { states.size > limit }
+        } by {
+          has_all_seen(
+            dynamics,
+            seen + [next],
+            search.earliest + [explored],
+            path + [explored],
+            turns + [turn],
+            states,
+          )
+        }
+
+        return Run { ending: :unfinished, explored }
+      }
+
       search.seen.put(next)
       search.earliest.push(explored)
       path.push(explored)
       turns.push(turn)
     } else if search.earliest[at] == at {
+      proof keeps_done(dynamics, seen, was, search.earliest, path, turns, at)
+      proof completes_pattern(dynamics, seen, search.earliest, path, turns, at)
       states = search.seen.into_list().split_off(at)
+      prove states == seen[at..]
       return Run { ending: :arrived(Arrival { states, turns }), explored }
     } else {
+      proof keeps_done(dynamics, seen, was, search.earliest, path, turns, at)
+      proof backs_up(dynamics, seen, search.earliest, path, turns, at)
       _ = path.pop()
       _ = turns.pop()
     }
@@ -58,16 +115,36 @@ type Search { seen: Set<State>, earliest: List<Size> }
 // Returns a random turn that leads from state `at` to a new one, along with that state. If there's
 // none, `earliest[at]` has taken in all of its successors.
 fn Search.pick_unseen(edit self, dynamics: Dynamics, at: Size, edit rng: Rng) -> (Size, State)? {
-  claim identical(@seen, old @seen)
+  proved require at < @seen.size and leads_back(dynamics, @seen.keys(), @earliest)
+  claim identical(@seen, old @seen) and leads_back(dynamics, @seen.keys(), @earliest)
+  claim @earliest == (old @earliest).with_item_at(at, @earliest[at])
+  claim if result is some((turn, next)) {
+    turn < dynamics.rules.size
+      and next == dynamics.updated(@seen.keys()[at], turn)
+      and not @seen.has(next)
+  }
 
+  claim if result is none { is_done(dynamics, @seen.keys(), @earliest, [], at) }
+
+  spec before = self
   state = @seen.key_at(at)
   var turns = dynamics.turns(state)
+  spec all = turns
   while not turns.is_empty() {
+    invariant identical(@seen, before.seen) and leads_back(dynamics, @seen.keys(), @earliest)
+    invariant @earliest == before.earliest.with_item_at(at, @earliest[at])
+    invariant every turn in turns { turn < state.size }
+    invariant every turn in all {
+      turns.has(turn) or has_taken_in(dynamics, @seen.keys(), @earliest, [], at, turn)
+    }
+
     turn = turns.swap_remove(rng.below(turns.size))
     next = dynamics.after(state, turn)
     other = @seen.position(next) else return (turn, next)
+    proof takes_in(dynamics, @seen.keys(), @earliest, at, turn, other)
     @earliest[at] = min(@earliest[at], @earliest[other])
   }
 
+  proof other_turns_add_nothing(dynamics, @seen.keys(), @earliest, at, all)
   none
 }
