@@ -6,6 +6,7 @@ import ./forcing
 import ./networks { Network }
 import ./reports { Count, Coverage, Finding, Pattern, Report }
 import ./rules { agrees }
+import ./runs
 import ./sampling
 
 // A number of states. The upper limit is the most that the graph library can number.
@@ -61,6 +62,9 @@ pub fn explore(network: Network, options: Options) -> Report fails HoldError {
         options.budget,
       )
   }
+
+  // The runs of a sample visit no more states than the budget.
+  claim runs.Search.visit.calls.size <= options.budget
 
   dynamics = Dynamics.new(network, options.holds, options.update)
   fixed = if options.fix_forced { forcing.fix(dynamics) } else { dynamics.held }

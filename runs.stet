@@ -30,6 +30,11 @@ pub fn run(
   require limit >= 1, start.size == dynamics.rules.size
   claim 1 <= result.explored <= limit
 
+  // `explored` is the work that it really did. It comes back to a state once for each that it left
+  // it for.
+  claim Search.visit.calls.size == result.explored
+  claim Dynamics.turns.calls.size < 2 * result.explored
+
   // It arrives at a whole final pattern that wasn't known, and its turns lead there.
   claim if result.ending is :arrived(arrival) {
     is_pattern(dynamics, arrival.states)
@@ -51,11 +56,14 @@ pub fn run(
     }
   }
 
-  var search = Search { seen: Set.of([start]), earliest: [0] }
+  var search = Search { seen: Set(), earliest: [] }
+  search.visit(start)
   var path: List<Size> = [0], turns = List<Size>()
   proof begins(dynamics, start)
   loop {
     invariant 1 <= search.seen.size <= limit and search.seen.keys()[0] == start
+    invariant Search.visit.calls.size == search.seen.size
+    invariant Dynamics.turns.calls.size == 2 * search.seen.size - 1 - path.size
     invariant is_search(dynamics, search.seen.keys(), search.earliest, path, turns)
     invariant every number, state in search.seen.keys() {
       path.last() == number or not known.has(state)
@@ -89,8 +97,7 @@ pub fn run(
         return Run { ending: :unfinished, explored }
       }
 
-      search.seen.put(next)
-      search.earliest.push(explored)
+      search.visit(next)
       path.push(explored)
       turns.push(turn)
     } else if search.earliest[at] == at {
@@ -112,10 +119,17 @@ pub fn run(
 // that it's known to lead to.
 type Search { seen: Set<State>, earliest: List<Size> }
 
+// Adds a state that's new to this run. This is what the budget counts.
+fn Search.visit(edit self, take state: State) {
+  @earliest.push(@seen.size)
+  @seen.put(state)
+}
+
 // Returns a random turn that leads from state `at` to a new one, along with that state. If there's
 // none, `earliest[at]` has taken in all of its successors.
 fn Search.pick_unseen(edit self, dynamics: Dynamics, at: Size, edit rng: Rng) -> (Size, State)? {
   proved require at < @seen.size and leads_back(dynamics, @seen.keys(), @earliest)
+  claim Dynamics.turns.calls.size == 1
   claim identical(@seen, old @seen) and leads_back(dynamics, @seen.keys(), @earliest)
   claim @earliest == (old @earliest).with_item_at(at, @earliest[at])
   claim if result is some((turn, next)) {

@@ -14,12 +14,15 @@ pub fn explore(
   seed: Int,
 ) -> (List<Finding>, Sample) {
   claim result.0.sum(finding => finding.count) + result.1.unfinished == result.1.runs
-  claim result.1.explored == budget
+  claim result.1.explored == budget and runs.Search.visit.calls.size == budget
+  claim Dynamics.turns.calls.size <= 2 * budget
 
   var rng = random.new(seed), sample = Sample { runs: 0, unfinished: 0, explored: 0 }
   var findings = List<Finding>(), known = Map<State, Size>()
   while sample.explored < budget {
     invariant findings.sum(finding => finding.count) + sample.unfinished == sample.runs
+    invariant runs.Search.visit.calls.size == sample.explored
+    invariant Dynamics.turns.calls.size <= 2 * sample.explored
 
     // A run gets half of what's left, so that one huge pattern can't hide all the others.
     limit = (budget - sample.explored).ceil_div(2)
