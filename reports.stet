@@ -1,6 +1,8 @@
 // What an exploration returns.
 
-import ./rules { State }
+import ./dynamics { Dynamics }
+import ./reach { is_final, leads_to }
+import ./rules { State, agrees }
 
 // A number of starting states. It's exact only if every starting state was explored.
 pub type Count = exact(Size) | sampled(Size)
@@ -110,3 +112,24 @@ fn Report.names_with(self, wanted: Bool?, values: [Bool?]) -> Text {
 
 // A search's way of naming a final pattern: these turns lead into it from `start`.
 pub data Finding { start: State, turns: List<Size>, count: Size }
+
+// The state where the turns end.
+pub spec fn Finding.entry(self, dynamics: Dynamics) -> [Bool] {
+  opaque
+
+  claim result.size == @start.size
+
+  if @start.size == dynamics.rules.size { dynamics.end_of(@start, @turns) } else { @start }
+}
+
+// Each finding leads from a starting state into a final pattern, and no two into the same one.
+pub spec fn are_patterns(dynamics: Dynamics, fixed: [Bool?], findings: [Finding]) -> Bool {
+  (every finding in findings {
+    agrees(finding.start, fixed) and is_final(dynamics, finding.entry(dynamics))
+  })
+    and every i, one in findings {
+      every j, other in findings {
+        i == j or not leads_to(dynamics, one.entry(dynamics), other.entry(dynamics))
+      }
+    }
+}

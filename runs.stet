@@ -13,8 +13,8 @@ pub data Arrival { states: List<State>, turns: List<Size> }
 // A run stops early at a state whose pattern is known, and gives that pattern's number.
 pub type Ending = arrived(Arrival) | known(Size) | unfinished
 
-// `explored` counts the different states that the run was in.
-pub data Run { ending: Ending, explored: Size }
+// `explored` counts the different states that the run was in, and `last` is where it stopped.
+pub data Run { ending: Ending, explored: Size, last: ProofOnly<State> }
 
 // Takes random updates to states that this run hasn't been in, and backs up when there are none.
 //
@@ -35,11 +35,13 @@ pub fn run(
   claim Search.visit.calls.size == result.explored
   claim Dynamics.turns.calls.size < 2 * result.explored
 
+  claim leads_to(dynamics, start, result.last)
+
   // It arrives at a whole final pattern that wasn't known, and its turns lead there.
   claim if result.ending is :arrived(arrival) {
     is_pattern(dynamics, arrival.states)
       and arrival.states[0] == dynamics.end_of(start, arrival.turns)
-      and leads_to(dynamics, start, arrival.states[0])
+      and arrival.states[0] == result.last
       and every state in arrival.states { not known.has(state) }
   }
 
@@ -72,8 +74,9 @@ pub fn run(
     (at, explored) = (path[path.size - 1], search.seen.size)
     spec seen = search.seen.keys()
     proof is_at_end_of_path(dynamics, seen, search.earliest, path, turns)
+    last: ProofOnly<State> = proof_only(seen[at])
     if known.get(search.seen.key_at(at)) is some(pattern) {
-      return Run { ending: :known(pattern), explored }
+      return Run { ending: :known(pattern), explored, last }
     }
 
     spec was = search.earliest
@@ -94,7 +97,7 @@ pub fn run(
           )
         }
 
-        return Run { ending: :unfinished, explored }
+        return Run { ending: :unfinished, explored, last }
       }
 
       search.visit(next)
@@ -105,7 +108,7 @@ pub fn run(
       proof completes_pattern(dynamics, seen, search.earliest, path, turns, at)
       states = search.seen.into_list().split_off(at)
       prove states == seen[at..]
-      return Run { ending: :arrived(Arrival { states, turns }), explored }
+      return Run { ending: :arrived(Arrival { states, turns }), explored, last }
     } else {
       proof keeps_done(dynamics, seen, was, search.earliest, path, turns, at)
       proof backs_up(dynamics, seen, search.earliest, path, turns, at)

@@ -33,12 +33,12 @@ test "a run counts each state that it's in, up to a known pattern or its limit" 
     expect fresh.ending is :arrived(_) and fresh.explored == states.size
 
     entry = states.find_where(state => known.has(state)) else panic("it ends in a pattern")
-    expect run(dynamics, start, 64, known, edit rng)
-      == Run { ending: :known(known[states[entry]]), explored: entry + 1 }
+    repeat = run(dynamics, start, 64, known, edit rng)
+    expect repeat.ending == :known(known[states[entry]]) and repeat.explored == entry + 1
 
     if states.size > 1 {
-      expect run(dynamics, start, states.size - 1, Map(), edit rng)
-        == Run { ending: :unfinished, explored: states.size - 1 }
+      short = run(dynamics, start, states.size - 1, Map(), edit rng)
+      expect short.ending == :unfinished and short.explored == states.size - 1
     }
   }
 }

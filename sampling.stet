@@ -1,9 +1,10 @@
 // Finds final patterns by runs from random starting states, for a network that's over the budget.
 
-import random
+import random { Rng }
 import ./dynamics { Dynamics }
-import ./reports { Finding, Sample }
-import ./rules { State }
+import ./reach { is_pattern, leads_to }
+import ./reports { Finding, Sample, are_patterns }
+import ./rules { State, agrees }
 import ./runs
 
 // Makes runs until they've explored as many states as the budget allows.
@@ -16,6 +17,13 @@ pub fn explore(
   claim result.0.sum(finding => finding.count) + result.1.unfinished == result.1.runs
   claim result.1.explored == budget and runs.Search.visit.calls.size == budget
   claim Dynamics.turns.calls.size <= 2 * budget
+  claim are_patterns(dynamics, fixed, result.0)
+
+  // Each run is counted for the pattern that it ended in.
+  claim result.1.runs == runs.run.calls.size
+  claim every finding in result.0 {
+    finding.count == runs_into(dynamics, finding.entry(dynamics), runs.run.calls)
+  }
 
   var rng = random.new(seed), sample = Sample { runs: 0, unfinished: 0, explored: 0 }
   var findings = List<Finding>(), known = Map<State, Size>()
@@ -23,22 +31,155 @@ pub fn explore(
     invariant findings.sum(finding => finding.count) + sample.unfinished == sample.runs
     invariant runs.Search.visit.calls.size == sample.explored
     invariant Dynamics.turns.calls.size <= 2 * sample.explored
+    invariant sample.runs == runs.run.calls.size
+    invariant are_patterns(dynamics, fixed, findings) and is_index(dynamics, known, findings)
+    invariant every call in runs.run.calls {
+      call.result is some(run) and (run.ending is :unfinished or known.has(run.last))
+    }
+
+    invariant every finding in findings {
+      finding.count == runs_into(dynamics, finding.entry(dynamics), runs.run.calls)
+    }
 
     // A run gets half of what's left, so that one huge pattern can't hide all the others.
     limit = (budget - sample.explored).ceil_div(2)
-    start = fixed.map(value => value else rng.chance(0.5))
+    start = random_start(fixed, edit rng)
+    spec earlier = runs.run.calls
     run = runs.run(dynamics, start, limit, known, edit rng)
     sample.runs += 1
     sample.explored += run.explored
+    spec before = findings
+    spec was_known = known
+    spec last: State = run.last
+    prove every state: State {
+      runs_into(dynamics, state, runs.run.calls)
+        == runs_into(dynamics, state, earlier)
+          + Int(run.ending is not :unfinished and leads_to(dynamics, state, last))
+    }
+
     match take run.ending {
       :unfinished => sample.unfinished += 1
-      :known(pattern) => findings[pattern].count += 1
+      :known(pattern) => {
+        findings[pattern].count += 1
+        proof ignores_counts(dynamics, fixed, known, before, findings)
+        prove every at, finding in findings {
+          leads_to(dynamics, finding.entry(dynamics), last) == (at == pattern)
+        }
+      }
       :arrived(arrival) => {
-        for state in arrival.states { known[state] = findings.size }
+        spec states = arrival.states
+        remember(edit known, arrival.states, findings.size)
         findings.push(Finding { start, turns: arrival.turns, count: 1 })
+        proof adds_pattern(dynamics, fixed, was_known, known, before, findings[before.size], states)
+        prove runs_into(dynamics, last, earlier) == 0
+        prove findings == before + [findings[before.size]]
+        prove every at, finding in findings {
+          leads_to(dynamics, finding.entry(dynamics), last) == (at == before.size)
+        }
       }
     }
   }
 
   (findings, sample)
+}
+
+fn random_start(fixed: [Bool?], edit rng: Rng) -> State {
+  claim agrees(result, fixed)
+
+  var start = State()
+  for value in fixed { start.push(value else rng.chance(0.5)) }
+  start
+}
+
+fn remember(edit known: Map<State, Size>, states: [State], pattern: Size) {
+  claim every state: State {
+    known.get(state) == if states.has(state) { pattern } else { (old known).get(state) }
+  }
+
+  for state in states { known[state] = pattern }
+}
+
+// How many of these runs finished in the pattern that has this state.
+spec fn runs_into(dynamics: Dynamics, state: [Bool], calls: [CallOf<runs.run>]) -> Int {
+  calls.count(
+    call => call.result is some(run)
+      and run.ending is not :unfinished
+      and leads_to(dynamics, state, run.last)
+  )
+}
+
+// `known` has just the states of these patterns, each with its own pattern's position.
+spec fn is_index(dynamics: Dynamics, known: Map<State, Size>, findings: [Finding]) -> Bool {
+  (every state: State {
+    if known.get(state) is some(at) { at < findings.size }
+  })
+    and every at, finding in findings {
+      every state: State {
+        (known.get(state) == at) == leads_to(dynamics, finding.entry(dynamics), state)
+      }
+    }
+}
+
+proof fn ignores_counts(
+  dynamics: Dynamics,
+  fixed: [Bool?],
+  known: Map<State, Size>,
+  before: [Finding],
+  after: [Finding],
+) {
+  require are_patterns(dynamics, fixed, before),
+    is_index(dynamics, known, before),
+    before.size == after.size
+  require every at, finding in after {
+    finding.start == before[at].start and finding.turns == before[at].turns
+  }
+
+  claim are_patterns(dynamics, fixed, after) and is_index(dynamics, known, after)
+  claim every at, finding in after { finding.entry(dynamics) == before[at].entry(dynamics) }
+
+  prove every at, finding in after { finding.entry(dynamics) == before[at].entry(dynamics) }
+}
+
+proof fn adds_pattern(
+  dynamics: Dynamics,
+  fixed: [Bool?],
+  was_known: Map<State, Size>,
+  known: Map<State, Size>,
+  findings: [Finding],
+  new: Finding,
+  states: [State],
+) {
+  require are_patterns(dynamics, fixed, findings), is_index(dynamics, was_known, findings)
+  require is_pattern(dynamics, states), agrees(new.start, fixed), new.entry(dynamics) == states[0]
+  require every state in states { not was_known.has(state) }
+  require every state: State {
+    if states.has(state) {
+      known.get(state) is some(at) and at == findings.size
+    } else {
+      known.get(state) == was_known.get(state)
+    }
+  }
+
+  claim are_patterns(dynamics, fixed, findings + [new])
+    and is_index(dynamics, known, findings + [new])
+  claim every state: State {
+    if was_known.has(state) { not leads_to(dynamics, states[0], state) }
+  }
+
+  reach.pattern_is_final(dynamics, states, states[0])
+  prove every state: State { leads_to(dynamics, states[0], state) == states.has(state) } by {
+    if leads_to(dynamics, states[0], state) {
+      reach.stays_inside(dynamics, states, states[0], state)
+    }
+  }
+
+  prove every at, finding in findings {
+    not leads_to(dynamics, finding.entry(dynamics), states[0])
+      and not leads_to(dynamics, states[0], finding.entry(dynamics))
+  } by {
+    reach.leads_to_itself(dynamics, finding.entry(dynamics))
+    prove was_known.get(finding.entry(dynamics)) == at
+  }
+
+  prove are_patterns(dynamics, fixed, findings + [new])
 }
