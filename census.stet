@@ -1,56 +1,33 @@
 // Finds every final pattern, by building the graph of all the starting states.
-//
-// The free nodes are the bits of a state's number in that graph.
 
 import graph { Components, Graph }
 import ./dynamics { Dynamics }
+import ./forcing { is_trap }
 import ./reports { Complete, Finding }
-import ./rules { State }
+import ./space { Space }
 
-// No update may change a node that's fixed.
 pub fn explore(dynamics: Dynamics, fixed: [Bool?]) -> (List<Finding>, Complete) {
+  proved require is_trap(dynamics, fixed) and fixed.count(value => value is none) <= 30
   claim result.1.starts == 1 << fixed.count(value => value is none)
   claim result.0.sum(finding => finding.count) + result.1.undecided == result.1.starts
 
-  space = Space.new(fixed)
-  updates = space.updates(dynamics)
+  space = Space.new(dynamics, fixed)
+  updates = updates_of(space)
   components = updates.strongly_connected_components()
   fates = find_fates(updates, components)
   (counts, undecided) = tally(components.labels, fates)
   routes = find_routes(updates, fates.finals.map(final => copy components.members(final)))
-  findings = List.filled_by(counts.size, at => space.finding(routes[at], counts[at]))
+  findings = List.filled_by(counts.size, at => finding_of(space, routes[at], counts[at]))
   (findings, Complete { starts: updates.node_count, undecided })
 }
 
-// `first` is the state numbered 0, and `free` has the node for each bit of a number.
-type Space { first: State, free: List<Size> }
-
-fn Space.new(fixed: [Bool?]) -> Space {
-  claim result.free.size == fixed.count(value => value is none)
-
-  var free = List<Size>()
-  for node, value in fixed {
-    if value is none { free.push(node) }
-  }
-
-  Space { first: fixed.map(value => value == true), free }
-}
-
-fn Space.load(self, edit state: State, number: Int) {
-  for bit, node in @free { state[node] = (number >> bit) & 1 == 1 }
-}
-
 // A steady state has no edges.
-fn Space.updates(self, dynamics: Dynamics) -> Graph {
-  claim result.node_count == 1 << @free.size
+fn updates_of(space: Space) -> Graph {
+  claim result.node_count == space.changes.size
 
-  var state = copy @first
-  Graph.filled_by(1 << @free.size, (edit edges, number) => {
-    @load(edit state, number)
-    var changes = 0
-    for bit, node in @free { changes |= Int(dynamics.is_unsettled(state, node)) << bit }
-
-    match dynamics.update {
+  Graph.filled_by(space.changes.size, (edit edges, number) => {
+    var changes = Int(space.changes[number])
+    match space.update {
       :together => if changes != 0 { edges.add(number ^ changes) }
       :one_at_a_time => while changes != 0 {
         change = 1 << changes.trailing_zeros()
@@ -61,13 +38,12 @@ fn Space.updates(self, dynamics: Dynamics) -> Graph {
   })
 }
 
-fn Space.finding(self, route: [u32], count: Size) -> Finding {
+fn finding_of(space: Space, route: [u32], count: Size) -> Finding {
   claim result.count == count
 
-  var start = copy @first
-  @load(edit start, route[0])
-  turns = List.filled_by(route.size - 1, at => @free[(route[at] ^ route[at + 1]).trailing_zeros()])
-  Finding { start, turns, count }
+  turns =
+    List.filled_by(route.size - 1, at => space.free[(route[at] ^ route[at + 1]).trailing_zeros()])
+  Finding { start: space.state(route[0]), turns, count }
 }
 
 // Where a state ends. A pattern is given by its position in `Fates.finals`.

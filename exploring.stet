@@ -74,6 +74,7 @@ pub fn explore(network: Network, options: Options) -> Report fails HoldError {
 }
 
 fn search(dynamics: Dynamics, fixed: [Bool?], options: Options) -> (List<Finding>, Coverage) {
+  proved require forcing.is_trap(dynamics, fixed)
   claim accounts_for(result.1, result.0.sum(finding => finding.count), fixed, options.budget)
 
   if fits(fixed.count(value => value is none), options.budget) {
