@@ -1,24 +1,56 @@
 // Finds every final pattern, by building the graph of all the starting states.
 
-import graph { Components, Graph }
+import graph { Graph }
 import ./dynamics { Dynamics }
+import ./fates
 import ./forcing { is_trap }
-import ./reports { Complete, Finding }
-import ./space { Space }
+import ./reach { leads_to }
+import ./reports { Complete, Finding, are_patterns }
+import ./rules { State, agrees }
+import ./space { Space, after_is_update, starting_state, starts_into }
 
 pub fn explore(dynamics: Dynamics, fixed: [Bool?]) -> (List<Finding>, Complete) {
   proved require is_trap(dynamics, fixed) and fixed.count(value => value is none) <= 30
   claim result.1.starts == 1 << fixed.count(value => value is none)
   claim result.0.sum(finding => finding.count) + result.1.undecided == result.1.starts
+  claim are_patterns(dynamics, fixed, result.0) and is_census(dynamics, fixed, result.0)
 
   space = Space.new(dynamics, fixed)
   updates = updates_of(space)
-  components = updates.strongly_connected_components()
-  fates = find_fates(updates, components)
-  (counts, undecided) = tally(components.labels, fates)
-  routes = find_routes(updates, fates.finals.map(final => copy components.members(final)))
-  findings = List.filled_by(counts.size, at => finding_of(space, routes[at], counts[at]))
-  (findings, Complete { starts: updates.node_count, undecided })
+  finals = final_components(updates)
+  sources = updates.reversed()
+  var findings = List<Finding>(), entries = List<Size>()
+  for route in find_routes(sources, finals) {
+    invariant findings.size == entries.size and every at, finding in findings {
+      agrees(finding.start, fixed) and finding.entry(dynamics) == starting_state(fixed, entries[at])
+    }
+
+    (finding, entry) = follow(space, route)
+    findings.push(finding)
+    entries.push(entry)
+  }
+
+  (counts, undecided) = fates.count_starts(space, sources, entries)
+  set_counts(edit findings, counts)
+  prove every at, finding in findings {
+    finding.entry(dynamics) == starting_state(fixed, entries[at])
+  }
+
+  prove are_patterns(dynamics, fixed, findings)
+  prove is_census(dynamics, fixed, findings)
+  (findings, Complete { starts: space.changes.size, undecided })
+}
+
+// Every start leads to one of the patterns, and each has the count of those that end only there.
+pub spec fn is_census(dynamics: Dynamics, fixed: [Bool?], findings: [Finding]) -> Bool {
+  (every finding in findings {
+    finding.count == starts_into(dynamics, fixed, finding.entry(dynamics))
+  })
+    and every start: State {
+      if agrees(start, fixed) {
+        any finding in findings { leads_to(dynamics, start, finding.entry(dynamics)) }
+      }
+    }
 }
 
 // A steady state has no edges.
@@ -38,58 +70,49 @@ fn updates_of(space: Space) -> Graph {
   })
 }
 
-fn finding_of(space: Space, route: [u32], count: Size) -> Finding {
-  claim result.count == count
-
-  turns =
-    List.filled_by(route.size - 1, at => space.free[(route[at] ^ route[at + 1]).trailing_zeros()])
-  Finding { start: space.state(route[0]), turns, count }
-}
-
-// Where a state ends. A pattern is given by its position in `Fates.finals`.
-type Fate = ends_in(u32) | undecided
-
-// `finals` lists the components that no edge leaves, which are the final patterns.
-type Fates { finals: List<Size>, by_component: List<Fate> }
-
-fn find_fates(updates: Graph, components: Components) -> Fates {
-  var finals = List<Size>(), by_component = List<Fate>()
-
-  // A component comes after all those that it leads to, so their fates are known by then.
+// Returns the members of each component that no edge leaves. Those are the final patterns.
+fn final_components(updates: Graph) -> List<List<u32>> {
+  components = updates.strongly_connected_components()
+  var finals = List<List<u32>>()
   for component in 0..components.count {
-    var fate: Fate? = none
-    for member in components.members(component) {
-      for target in updates.successors(member) {
-        other = components.labels[target]
-        if other == component { continue }
-        fate = if fate is none or fate == by_component[other] {
-          by_component[other]
-        } else {
-          :undecided
-        }
-      }
-    }
-
-    by_component.push(fate else :ends_in(u32(finals.size)))
-    if fate is none { finals.push(component) }
+    members = components.members(component)
+    is_closed = members.all(
+      member => updates.successors(member).all(target => components.labels[target] == component)
+    )
+    if is_closed { finals.push(members) }
   }
 
-  Fates { finals, by_component }
+  finals
 }
 
-// Returns the number of states that end in each pattern, and the number that are undecided.
-fn tally(labels: [u32], fates: Fates) -> (List<Size>, Size) {
-  claim result.0.sum() + result.1 == labels.size
+// Returns a route's turns, with no count yet, and the number of the state that they lead to.
+fn follow(space: Space, route: [u32]) -> (Finding, Size) {
+  claim agrees(result.0.start, space.fixed)
+  claim result.0.entry(space.dynamics) == starting_state(space.fixed, result.1)
 
-  var counts = List<Size>.filled(fates.finals.size, 0), undecided: Size = 0
-  for component in labels {
-    match fates.by_component[component] {
-      :ends_in(pattern) => counts[pattern] += 1
-      :undecided => undecided += 1
-    }
+  start = space.state(route[0])
+  var number: Size = route[0], turns = List<Size>()
+  for next in route[1..] {
+    invariant space.dynamics.end_of(start, turns) == starting_state(space.fixed, number)
+
+    bit = (number ^ Int(next)).trailing_zeros()
+    spec before = number
+    number = space.after(number, bit)
+    proof after_is_update(space, before, bit)
+    turns.push(space.free[bit])
   }
 
-  (counts, undecided)
+  (Finding { start, turns, count: 0 }, number)
+}
+
+fn set_counts(edit findings: List<Finding>, counts: [Size]) {
+  proved require findings.size == counts.size
+  claim findings.size == counts.size and findings.sum(finding => finding.count) == counts.sum()
+  claim every at, finding in findings {
+    finding == Finding { ..(old findings)[at], count: counts[at] }
+  }
+
+  for at, count in counts { findings[at].count = count }
 }
 
 // A state's way to its nearest pattern. `next` is none if the state is in that pattern.
@@ -97,24 +120,26 @@ type Way { pattern: u32, next: u32? }
 
 // Returns a route into each pattern. One search goes backward from all of them at once, and each
 // route starts at the last state that the search gave to its pattern, which is the farthest.
-fn find_routes(updates: Graph, patterns: [List<u32>]) -> List<List<u32>> {
-  var ways = List<Way?>.filled(updates.node_count, none), queue = Deque<u32>()
+fn find_routes(sources: Graph, patterns: [List<u32>]) -> List<List<u32>> {
+  var ways = List<Way?>.filled(sources.node_count, none), queue = Deque<u32>()
+  var has_way = List.filled(sources.node_count, false)  // Far quicker to look up than `ways`.
   for pattern, members in patterns {
     for member in members {
+      has_way[member] = true
       ways[member] = Way { pattern: u32(pattern), next: none }
       queue.push_back(member)
     }
   }
 
-  sources = updates.reversed()
   var routes: List<List<u32>> = patterns.map(members => [members[0]])
   while queue.pop_front() is some(state) {
     pattern = way_from(ways, state).pattern
     for source in sources.successors(state) {
-      if ways[source] is some(way) {
+      if has_way[source] {
         // Other patterns may have taken every state that leads to this one. It still gets a route.
-        if way.next is none or routes[pattern].size > 1 { continue }
+        if routes[pattern].size > 1 or way_from(ways, source).next is none { continue }
       } else {
+        has_way[source] = true
         ways[source] = Way { pattern, next: state }
         queue.push_back(source)
       }

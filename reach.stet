@@ -21,12 +21,17 @@ spec fn leads_within(dynamics: Dynamics, from: [Bool], to: [Bool], count: Int) -
   }
 }
 
-// The state is in a final pattern: wherever the network goes from it, it can come back.
-pub spec fn is_final(dynamics: Dynamics, state: [Bool]) -> Bool {
+// Wherever the network goes from `start`, it can still get to `entry`.
+pub spec fn ends_only_in(dynamics: Dynamics, start: [Bool], entry: [Bool]) -> Bool {
   opaque
   every other: State {
-    if leads_to(dynamics, state, other) { leads_to(dynamics, other, state) }
+    if leads_to(dynamics, start, other) { leads_to(dynamics, other, entry) }
   }
+}
+
+// The state is in a final pattern: wherever the network goes from it, it can come back.
+pub spec fn is_final(dynamics: Dynamics, state: [Bool]) -> Bool {
+  ends_only_in(dynamics, state, state)
 }
 
 // These states are one whole final pattern: none leads out, and each leads to all the others.
@@ -149,11 +154,12 @@ pub proof fn stays_inside(dynamics: Dynamics, states: [State], from: [Bool], to:
   is_kept(dynamics, from, to, state => states.has(state))
 }
 
-pub proof fn comes_back(dynamics: Dynamics, state: State, other: [Bool]) {
-  require is_final(dynamics, state), leads_to(dynamics, state, other)
-  claim leads_to(dynamics, other, state)
+pub proof fn can_still_end(dynamics: Dynamics, start: [Bool], other: [Bool], entry: [Bool]) {
+  require ends_only_in(dynamics, start, entry), leads_to(dynamics, start, other)
+  require start.size == dynamics.rules.size
+  claim leads_to(dynamics, other, entry)
 
-  is_kept(dynamics, state, other, _ => true)
+  is_kept(dynamics, start, other, _ => true)
 }
 
 pub proof fn pattern_is_final(dynamics: Dynamics, states: [State], state: State) {

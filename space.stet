@@ -4,6 +4,7 @@ part proofs/space
 
 import ./dynamics { Dynamics, Update }
 import ./forcing { is_trap }
+import ./reach { ends_only_in }
 import ./rules { State, agrees }
 
 // `free` has the node for each bit of a number. For each number, `changes` has the bits of the
@@ -117,6 +118,13 @@ pub spec fn starting_state(fixed: [Bool?], number: Int) -> [Bool] {
   claim agrees(result, fixed)
 
   range_list(0, fixed.size).map(node => fixed[node] else is_set(number, bit_of(fixed, node)))
+}
+
+// How many starting states can end nowhere but in the pattern that has `entry`.
+pub spec fn starts_into(dynamics: Dynamics, fixed: [Bool?], entry: [Bool]) -> Int {
+  opaque
+  numbers = range_list(0, 1 << fixed.count(value => value is none))
+  numbers.count(number => ends_only_in(dynamics, starting_state(fixed, number), entry))
 }
 
 spec fn bit_of(fixed: [Bool?], node: Int) -> Int {

@@ -123,3 +123,24 @@ pub proof fn has_number(space: Space, state: [Bool]) {
   number_has_bits(state, space.free, space.free.size)
   prove state == starting_state(space.fixed, number_of(state, space.free, space.free.size))
 }
+
+// No starting state has two numbers.
+pub proof fn has_one_number(space: Space, one: Int, other: Int) {
+  require 0 <= one < space.changes.size, 0 <= other < space.changes.size
+  require starting_state(space.fixed, one) == starting_state(space.fixed, other)
+  claim one == other
+
+  prove are_free_nodes(space.fixed, space.free)
+  prove every bit, node in space.free { is_set(one, bit) == is_set(other, bit) } by {
+    prove starting_state(space.fixed, one)[node] == is_set(one, bit)
+    prove starting_state(space.fixed, other)[node] == is_set(other, bit)
+  }
+
+  same_bits(u32(one), u32(other), space.free.size)
+}
+
+proof fn same_bits(one: u32, other: u32, count: Size) {
+  require count <= 30, one < 1 << count, other < 1 << count
+  require every bit in 0..30 { bit >= count or is_set(one, bit) == is_set(other, bit) }
+  claim one == other by bits
+}
