@@ -1,6 +1,7 @@
 // The updates that a network allows, once its holds and its way of updating are chosen.
 
 import ./networks { Network }
+import ./reach { leads_to }
 import ./rules { Rule, State, agrees }
 
 pub type Update = together | one_at_a_time
@@ -128,13 +129,22 @@ pub fn Dynamics.route(self, start: [Bool], turns: [Size]) -> List<State> {
 pub fn Dynamics.reachable(self, start: State) -> List<State> {
   proved require agrees(start, @held)
   claim result.first() == start and @is_closed(result)
-  claim every state in result { agrees(state, @held) }
+  claim every state in result { agrees(state, @held) and leads_to(self, start, state) }
+  claim result.all_distinct(state => state)
 
   var seen = Set.of([start]), done: Size = 0
+  proof reach.leads_to_itself(self, start)
   while done < seen.size {
     invariant done <= seen.size and seen.keys().first() == start
-    invariant every state in seen { agrees(state, @held) }
+    invariant every state in seen { agrees(state, @held) and leads_to(self, start, state) }
     invariant every at in 0..done { @stays_in(seen, seen.keys()[at]) }
+
+    spec from = seen.keys()[done]
+    prove every next: State {
+      if leads_to(self, from, next) { leads_to(self, start, next) }
+    } by {
+      reach.leads_through(self, start, from, next)
+    }
 
     @add_successors(edit seen, copy seen.key_at(done))
     done += 1
@@ -152,15 +162,20 @@ fn Dynamics.add_successors(self, edit seen: Set<State>, state: State) {
   proved require agrees(state, @held) and seen.has(state)
   claim (old seen).keys().is_prefix_of(seen.keys()) and @stays_in(seen, state)
   claim every next in old seen { seen.has(next) }
-  claim every next in seen { (old seen).has(next) or agrees(next, @held) }
+  claim every next in seen {
+    (old seen).has(next) or (agrees(next, @held) and leads_to(self, state, next))
+  }
 
   spec before = seen
   turns = @turns(state)
   for at, turn in turns {
     invariant before.keys().is_prefix_of(seen.keys()) and seen.has(state)
     invariant every done in turns[..at] { seen.has(@updated(state, done)) }
-    invariant every next in seen { before.has(next) or agrees(next, @held) }
+    invariant every next in seen {
+      before.has(next) or (agrees(next, @held) and leads_to(self, state, next))
+    }
 
+    proof reach.leads_by_turn(self, state, turn)
     seen.put(@after(state, turn))
   }
 }

@@ -172,3 +172,17 @@ pub proof fn pattern_is_final(dynamics: Dynamics, states: [State], state: State)
     stays_inside(dynamics, states, state, other)
   }
 }
+
+// All that a final state leads to is one pattern.
+pub proof fn final_has_pattern(dynamics: Dynamics, entry: State, states: [State]) {
+  require is_final(dynamics, entry), dynamics.is_closed(states), states.has(entry)
+  require every state in states { leads_to(dynamics, entry, state) }
+  claim is_pattern(dynamics, states)
+
+  prove every from in states {
+    every to in states { leads_to(dynamics, from, to) }
+  } by {
+    can_still_end(dynamics, entry, from, entry)
+    leads_through(dynamics, from, entry, to)
+  }
+}

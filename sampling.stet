@@ -100,7 +100,7 @@ fn remember(edit known: Map<State, Size>, states: [State], pattern: Size) {
 }
 
 // How many of these runs finished in the pattern that has this state.
-spec fn runs_into(dynamics: Dynamics, state: [Bool], calls: [CallOf<runs.run>]) -> Int {
+pub spec fn runs_into(dynamics: Dynamics, state: [Bool], calls: [CallOf<runs.run>]) -> Int {
   calls.count(
     call => call.result is some(run)
       and run.ending is not :unfinished
