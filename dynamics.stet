@@ -51,6 +51,13 @@ pub fn Dynamics.new(network: Network, holds: [Hold], update: Update) -> Dynamics
     }
   }
 
+  claim if succeeds {
+    every at, value in result.held {
+      value is none
+        or any hold in holds { network.names.find(hold.node) == at and value == hold.is_on }
+    }
+  }
+
   var held = List<Bool?>.filled(network.rules.size, none)
   for hold in holds {
     at = network.names.find(hold.node) else fail :unknown_node(hold.node)

@@ -1,11 +1,15 @@
 // Tests which holds change where a network settles.
 
+part proofs/effects
+
 import random
 import ./dynamics { Dynamics, Hold, HoldError }
-import ./exploring { Options, explore }
+import ./exploring { Options, explore, has_every_pattern, is_sound }
+import ./forcing
 import ./networks { Network }
+import ./reach { is_pattern }
 import ./reports { Pattern, Report }
-import ./rules { State }
+import ./rules { State, agrees }
 import ./runs
 
 // A sample can show that a hold changes the outcome, but not that it leaves it unchanged.
@@ -61,19 +65,20 @@ pub fn try_holds(network: Network, options: Options, holds: [Hold]) -> Compariso
     }
   }
 
+  // Just the right patterns are listed as lost and gained, and the verdict is true.
+  claim if succeeds and Dynamics.new(network, options.holds, options.update) returns free {
+    every effect in result.effects {
+      if Dynamics.new(network, with_hold(options, effect.hold).holds, options.update) returns held {
+        network.names.find(effect.hold.node) is some(node)
+          and tells_truth(effect, result.baseline, free, held, node)
+      }
+    }
+  }
+
   baseline = explore(network, options)
   var effects = List<Effect>()
   for hold in holds { effects.push(effect_of(hold, network, options, baseline)) }
   Comparison { baseline, effects }
-}
-
-// A change comes with a pattern that was lost or gained, and "unchanged" needs two complete
-// reports.
-spec fn is_justified(effect: Effect, baseline: Report) -> Bool {
-  (effect.verdict is :changed) == (effect.lost.size + effect.gained.size > 0)
-    and if effect.verdict is :unchanged {
-      baseline.coverage is :complete(_) and effect.report.coverage is :complete(_)
-    }
 }
 
 // Returns an off hold and an on hold for each node that isn't held already.
@@ -89,12 +94,51 @@ pub fn every_hold(network: Network, options: Options) -> List<Hold> {
 
 fn effect_of(hold: Hold, network: Network, options: Options, baseline: Report) -> Effect
     fails HoldError {
-  held = with_hold(options, hold)
-  report = explore(network, held)
+  proved require if Dynamics.new(network, options.holds, options.update) returns free {
+    is_report(free, baseline)
+  }
+
+  claim if succeeds {
+    result.hold == hold
+      and result.report == explore(network, with_hold(options, hold))
+      and is_justified(result, baseline)
+  }
+
+  claim if succeeds and Dynamics.new(network, options.holds, options.update) returns free {
+    if Dynamics.new(network, with_hold(options, hold).holds, options.update) returns held {
+      network.names.find(hold.node) is some(node)
+        and tells_truth(result, baseline, free, held, node)
+    }
+  }
+
+  held_options = with_hold(options, hold)
+  report = explore(network, held_options)
 
   node = network.names.find(hold.node) else panic("explore refuses a hold on an unknown node")
-  lost = missing_from(Dynamics.new(network, held.holds, held.update), baseline.patterns, node)
-  gained = missing_from(Dynamics.new(network, options.holds, options.update), report.patterns, node)
+  free = Dynamics.new(network, options.holds, options.update)
+  held = Dynamics.new(network, held_options.holds, options.update)
+  prove every at, value in free.held { at == node or value == held.held[at] }
+  compare(hold, node, free, baseline, held, report)
+}
+
+fn compare(
+  take hold: Hold,
+  node: Size,
+  free: Dynamics,
+  baseline: Report,
+  held: Dynamics,
+  take report: Report,
+) -> Effect {
+  proved require is_report(free, baseline)
+    and is_report(held, report)
+    and differ_only_at(free, held, node)
+  claim result.hold == old hold and result.report == old report
+  claim is_justified(result, baseline) and tells_truth(result, baseline, free, held, node)
+
+  lost = missing_from(held, baseline.patterns, node)
+  gained = missing_from(free, report.patterns, node)
+  proof missing_decides(free, baseline, held, node, lost)
+  proof missing_decides(held, report, free, node, gained)
 
   is_complete = baseline.coverage is :complete(_) and report.coverage is :complete(_)
   verdict = verdict_for(lost.size + gained.size > 0, is_complete)
@@ -117,8 +161,13 @@ table verdict_for(has_difference: Bool, is_complete: Bool) -> Verdict {
 
 // Returns the positions of the patterns that `dynamics` doesn't have.
 fn missing_from(dynamics: Dynamics, patterns: [Pattern], ignored: Size) -> List<Size> {
+  proved require every pattern in patterns { could_match(dynamics, pattern.states, ignored) }
+  claim are_missing(dynamics, patterns, ignored, result)
+
   var missing = List<Size>()
   for at, pattern in patterns {
+    invariant are_missing(dynamics, patterns[..at], ignored, missing)
+
     if not has_pattern(dynamics, pattern.states, ignored) { missing.push(at) }
   }
 
@@ -132,27 +181,138 @@ fn missing_from(dynamics: Dynamics, patterns: [Pattern], ignored: Size) -> List<
 // most two states for each of these, and a run that starts inside a pattern finds just that
 // pattern.
 fn has_pattern(dynamics: Dynamics, states: [State], ignored: Size) -> Bool {
+  proved require could_match(dynamics, states, ignored)
+  claim result == has_like(dynamics, states, ignored)
+
   wanted = without_node(states, ignored)
+  proof starts_from_first(dynamics, states, ignored)
+  [false, true].any(
+    is_on => dynamics.held[ignored] != not is_on
+      and run_finds(dynamics, states, wanted, ignored, is_on)
+  )
+}
+
+// Whether a run arrives at the wanted states, from the first state with the ignored node at
+// `is_on`.
+fn run_finds(
+  dynamics: Dynamics,
+  states: [State],
+  wanted: Set<State>,
+  ignored: Size,
+  is_on: Bool,
+) -> Bool {
+  proved require could_match(dynamics, states, ignored) and dynamics.held[ignored] != not is_on
+  proved require is_without(wanted, states, ignored)
+  claim if result { has_like(dynamics, states, ignored) }
+  claim if is_in_like(dynamics, states[0].with_item_at(ignored, is_on), states, ignored) { result }
+
+  start = with_value(states[0], ignored, is_on)
   var rng = random.new(0)  // The order of a run's turns can't change the answer.
-  for is_on in [false, true] {
-    if dynamics.held[ignored] == not is_on { continue }
-    start = with_value(states[0], ignored, is_on)
-    run = runs.run(dynamics, start, limit: 2 * wanted.size, known: Map(), edit rng)
-    if run.ending is :arrived(arrival) and without_node(arrival.states, ignored) == wanted {
-      return true
-    }
+  run = runs.run(dynamics, start, limit: 2 * wanted.size, known: Map(), edit rng)
+  prove every others: List<State> {
+    if is_like(dynamics, others, states, ignored) { others.size <= 2 * wanted.size }
+  } by {
+    is_at_most_double(others, states, wanted, ignored)
   }
 
-  false
+  :arrived(arrival) = run.ending else return false
+  found = without_node(arrival.states, ignored)
+  proof compares_arrival(dynamics, start, arrival.states, found, states, wanted, ignored)
+  found == wanted
 }
 
 fn without_node(states: [State], node: Size) -> Set<State> {
+  claim is_without(result, states, node)
+
   var set = Set<State>()
-  for state in states { set.put(with_value(state, node, false)) }
+  for at, state in states {
+    invariant every done in states[..at] { set.has(cleared(done, node)) }
+    invariant every kept in set {
+      any done in states { kept == cleared(done, node) }
+    }
+
+    set.put(with_value(state, node, false))
+  }
+
   set
 }
 
 fn with_value(take state: State, node: Size, is_on: Bool) -> State {
+  claim node < (old state).size and result == (old state).with_item_at(node, is_on)
+
   state[node] = is_on
   state
+}
+
+// The rest of this file defines the terms that the claims use.
+
+// A change comes with a pattern that was lost or gained, and "unchanged" needs two complete
+// reports.
+spec fn is_justified(effect: Effect, baseline: Report) -> Bool {
+  (effect.verdict is :changed) == (effect.lost.size + effect.gained.size > 0)
+    and if effect.verdict is :unchanged {
+      baseline.coverage is :complete(_) and effect.report.coverage is :complete(_)
+    }
+}
+
+// `free` and `held` are the network without and with the effect's hold, which is on `node`.
+spec fn tells_truth(
+  effect: Effect,
+  baseline: Report,
+  free: Dynamics,
+  held: Dynamics,
+  node: Int,
+) -> Bool {
+  opaque
+  is_same = keeps_patterns(free, held, node) and keeps_patterns(held, free, node)
+  are_missing(held, baseline.patterns, node, effect.lost)
+    and are_missing(free, effect.report.patterns, node, effect.gained)
+    and match effect.verdict {
+      :changed => not is_same
+      :unchanged => is_same
+      :no_change_found => baseline.coverage is :sample(_) or effect.report.coverage is :sample(_)
+    }
+}
+
+// `missing` has the positions of just those patterns that `dynamics` has nothing like.
+spec fn are_missing(dynamics: Dynamics, patterns: [Pattern], node: Int, missing: [Size]) -> Bool {
+  (every at in missing { at < patterns.size }) and every at, pattern in patterns {
+    (any listed in missing { listed == at }) != has_like(dynamics, pattern.states, node)
+  }
+}
+
+// Each final pattern of `from` has one like it in `to`.
+spec fn keeps_patterns(from: Dynamics, to: Dynamics, node: Int) -> Bool {
+  every states: List<State> {
+    if is_held_pattern(from, states) { has_like(to, states, node) }
+  }
+}
+
+// There's a final pattern with these states, apart from one node.
+spec fn has_like(dynamics: Dynamics, states: [State], node: Int) -> Bool {
+  opaque
+  any others: List<State> { is_like(dynamics, others, states, node) }
+}
+
+spec fn is_like(dynamics: Dynamics, others: [State], states: [State], node: Int) -> Bool {
+  is_held_pattern(dynamics, others)
+    and are_among(states, others, node)
+    and are_among(others, states, node)
+}
+
+// A final pattern that obeys the holds, with each of its states listed once.
+spec fn is_held_pattern(dynamics: Dynamics, states: [State]) -> Bool {
+  is_pattern(dynamics, states)
+    and states.all_distinct(state => state)
+    and every state in states { agrees(state, dynamics.held) }
+}
+
+spec fn are_among(states: [State], others: [State], node: Int) -> Bool {
+  every state in states {
+    any other in others { cleared(state, node) == cleared(other, node) }
+  }
+}
+
+spec fn cleared(state: [Bool], node: Int) -> [Bool] {
+  if 0 <= node < state.size { state.with_item_at(node, false) } else { state }
 }

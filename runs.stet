@@ -40,6 +40,7 @@ pub fn run(
   // It arrives at a whole final pattern that wasn't known, and its turns lead there.
   claim if result.ending is :arrived(arrival) {
     is_pattern(dynamics, arrival.states)
+      and arrival.states.all_distinct(state => state)
       and arrival.states[0] == dynamics.end_of(start, arrival.turns)
       and arrival.states[0] == result.last
       and every state in arrival.states { not known.has(state) }
