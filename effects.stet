@@ -53,6 +53,12 @@ pub Comparison is Shown {
 }
 
 pub fn try_holds(network: Network, options: Options, holds: [Hold]) -> Comparison fails HoldError {
+  // It fails only for a hold that names no node, or contradicts one of the options'.
+  claim fails
+    == ((Dynamics.new(network, options.holds, options.update) fails) or any hold in holds {
+      Dynamics.new(network, with_hold(options, hold).holds, options.update) fails
+    })
+
   claim if succeeds {
     result.baseline == explore(network, options) and result.effects.size == holds.size
   }
@@ -98,6 +104,9 @@ fn effect_of(hold: Hold, network: Network, options: Options, baseline: Report) -
     is_report(free, baseline)
   }
 
+  claim fails
+    == ((Dynamics.new(network, options.holds, options.update) fails)
+      or (Dynamics.new(network, with_hold(options, hold).holds, options.update) fails))
   claim if succeeds {
     result.hold == hold
       and result.report == explore(network, with_hold(options, hold))

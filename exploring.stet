@@ -33,6 +33,10 @@ pub data Options {
 
 // Returns the patterns that the network can never leave.
 pub fn explore(network: Network, options: Options) -> Report fails HoldError {
+  // It fails only for a hold that names no node, or contradicts another.
+  claim fails == (Dynamics.new(network, options.holds, options.update) fails)
+
+  // Each pattern is a whole final pattern with nothing extra, and its route leads into it.
   claim if Dynamics.new(network, options.holds, options.update) returns allowed {
     succeeds and every pattern in result.patterns { is_sound(allowed, pattern) }
   }

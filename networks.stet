@@ -8,6 +8,13 @@ pub type Node { name: Text, inputs: List<Text>, logic: Logic }
 // The node turns on if the weights of the inputs that are on add up to more than `level`, and off
 // if they add up to less. `tie` says what it does if they add up to exactly that.
 pub fn Node.threshold(name: Str, weights: [(Str, Int)], level: Int, tie: Tie = :on) -> Node {
+  claim result.name == name and result.inputs.size == weights.size
+  claim result.logic is :threshold(rule)
+    and rule.level == level
+    and rule.tie == tie
+    and rule.weights.size == weights.size
+    and every at, pair in weights { result.inputs[at] == pair.0 and rule.weights[at] == pair.1 }
+
   Node {
     name,
     inputs: weights.map(((input, _)) => Text(input)),
@@ -18,6 +25,10 @@ pub fn Node.threshold(name: Str, weights: [(Str, Int)], level: Int, tie: Tie = :
 // The node takes the output in its inputs' row. With inputs a and b, the rows are: neither, b
 // alone, a alone, and both.
 pub fn Node.truth_table(name: Str, inputs: [Str], outputs: [Bool]) -> Node {
+  claim result.name == name and result.logic is :truth_table(rows) and rows == outputs
+  claim result.inputs.size == inputs.size
+    and every at, input in inputs { result.inputs[at] == input }
+
   Node { name, inputs: inputs.map(input => Text(input)), logic: :truth_table(outputs) }
 }
 
@@ -60,8 +71,19 @@ pub type Network { pub readonly names: List<Text>, internal readonly rules: List
   where names.size == rules.size
 
 pub fn Network.new(nodes: [Node]) -> Network fails NetworkError {
+  // Each node has a name of its own, and the rule and inputs that it was given.
+  claim if succeeds {
+    result.names.size == nodes.size
+      and result.names.all_distinct(name => name)
+      and every at, node in nodes {
+        result.names[at] == node.name and node.is_stored_as(result.rules[at], at, result.names)
+      }
+  }
+
   var names = Set<Text>()
-  for node in nodes {
+  for at, node in nodes {
+    invariant names.keys() == nodes[..at].map(done => done.name)
+
     if not names.add(node.name) { fail :repeated_node(node.name) }
   }
 
@@ -71,8 +93,13 @@ pub fn Network.new(nodes: [Node]) -> Network fails NetworkError {
 }
 
 fn Node.rule(self, position: Size, names: Set<Text>) -> Rule fails NetworkError {
+  claim if succeeds { @is_stored_as(result, position, names.keys()) }
+
   var inputs = Set<Size>()
-  for input in @inputs {
+  for done, input in @inputs {
+    invariant inputs.size == done
+      and every i, at in inputs.keys() { names.keys().get(at) == @inputs[i] }
+
     at = names.position(input) else fail :unknown_input(Link { node: @name, input })
 
     // This is likely a slip for another name. In a table, it would also make rows that can't occur.
@@ -84,6 +111,14 @@ fn Node.rule(self, position: Size, names: Set<Text>) -> Rule fails NetworkError 
   }
 
   Rule { node: position, inputs: inputs.keys(), logic: @logic }
+}
+
+// The rule has this node's logic, and reads the nodes that it names, in order.
+spec fn Node.is_stored_as(self, rule: Rule, position: Int, names: [Text]) -> Bool {
+  rule.node == position
+    and rule.logic == @logic
+    and rule.inputs.size == @inputs.size
+    and every i, at in rule.inputs { names.get(at) == @inputs[i] }
 }
 
 // Returns the names of the nodes that are on in a state of this network.
