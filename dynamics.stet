@@ -140,7 +140,6 @@ pub fn Dynamics.reachable(self, start: State) -> List<State> {
   claim result.all_distinct(state => state)
 
   var seen = Set.of([start]), done: Size = 0
-  proof reach.leads_to_itself(self, start)
   while done < seen.size {
     invariant done <= seen.size and seen.keys().first() == start
     invariant every state in seen { agrees(state, @held) and leads_to(self, start, state) }

@@ -126,7 +126,6 @@ fn effect_of(hold: Hold, network: Network, options: Options, baseline: Report) -
   node = network.names.find(hold.node) else panic("explore refuses a hold on an unknown node")
   free = Dynamics.new(network, options.holds, options.update)
   held = Dynamics.new(network, held_options.holds, options.update)
-  prove every at, value in free.held { at == node or value == held.held[at] }
   compare(hold, node, free, baseline, held, report)
 }
 
@@ -175,8 +174,6 @@ fn missing_from(dynamics: Dynamics, patterns: [Pattern], ignored: Size) -> List<
 
   var missing = List<Size>()
   for at, pattern in patterns {
-    invariant are_missing(dynamics, patterns[..at], ignored, missing)
-
     if not has_pattern(dynamics, pattern.states, ignored) { missing.push(at) }
   }
 
@@ -234,14 +231,7 @@ fn without_node(states: [State], node: Size) -> Set<State> {
   claim is_without(result, states, node)
 
   var set = Set<State>()
-  for at, state in states {
-    invariant every done in states[..at] { set.has(cleared(done, node)) }
-    invariant every kept in set {
-      any done in states { kept == cleared(done, node) }
-    }
-
-    set.put(with_value(state, node, false))
-  }
+  for state in states { set.put(with_value(state, node, false)) }
 
   set
 }

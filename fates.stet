@@ -45,11 +45,8 @@ fn spread(space: Space, sources: Graph, entries: [Size]) -> List<Fate?> {
 
   var fates = List<Fate?>.filled(space.changes.size, none), changed = List<u32>()
   for pattern, entry in entries {
-    invariant are_possible(space, entries, fates)
-
     fates[entry] = :ends_in(u32(pattern))
     proof reach.leads_to_itself(space.dynamics, starting_state(space.fixed, entry))
-    prove is_possible(space, entries, entry, :ends_in(u32(pattern)))
     changed.push(u32(entry))
   }
 
@@ -61,12 +58,8 @@ fn spread(space: Space, sources: Graph, entries: [Size]) -> List<Fate?> {
     layer.sort_by_int(state => state)
     layer.dedup()
     for state in layer {
-      invariant are_possible(space, entries, fates)
-
       fate = fates[state] else panic("a state is given a fate before it's queued")
       for source in sources.successors(state) {
-        invariant are_possible(space, entries, fates) and is_possible(space, entries, state, fate)
-
         earlier = fates[source]
         if earlier == fate or earlier == :undecided { continue }
         bit = (source ^ state).trailing_zeros()

@@ -78,6 +78,5 @@ proof fn final_states_are_trapped(dynamics: Dynamics, fixed: [Bool?], state: Sta
   claim agrees(state, fixed)
 
   reach.leads_by_turn(dynamics, state, turn)
-  reach.can_still_end(dynamics, state, dynamics.updated(state, turn), state)
   stays_trapped(dynamics, fixed, dynamics.updated(state, turn), state)
 }

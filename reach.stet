@@ -48,8 +48,6 @@ proof fn leads_in(dynamics: Dynamics, from: [Bool], to: [Bool], updates: Updates
 
 pub proof fn leads_to_itself(dynamics: Dynamics, state: [Bool]) {
   claim leads_to(dynamics, state, state)
-
-  leads_in(dynamics, state, state, Updates { count: 0 })
 }
 
 pub proof fn leads_by_turn(dynamics: Dynamics, state: [Bool], turn: Int) {
@@ -74,7 +72,6 @@ pub proof fn leads_through(dynamics: Dynamics, from: [Bool], via: [Bool], to: [B
     }
   } by {
     counts_add(dynamics, from, via, to, first.count, second.count)
-    leads_in(dynamics, from, to, Updates { count: max(first.count, 0) + max(second.count, 0) })
   }
 }
 
@@ -182,7 +179,6 @@ pub proof fn final_has_pattern(dynamics: Dynamics, entry: State, states: [State]
   prove every from in states {
     every to in states { leads_to(dynamics, from, to) }
   } by {
-    can_still_end(dynamics, entry, from, entry)
     leads_through(dynamics, from, entry, to)
   }
 }

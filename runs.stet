@@ -144,14 +144,10 @@ fn Search.pick_unseen(edit self, dynamics: Dynamics, at: Size, edit rng: Rng) ->
 
   claim if result is none { is_done(dynamics, @seen.keys(), @earliest, [], at) }
 
-  spec before = self
   state = @seen.key_at(at)
   var turns = dynamics.turns(state)
   spec all = turns
   while not turns.is_empty() {
-    invariant identical(@seen, before.seen) and leads_back(dynamics, @seen.keys(), @earliest)
-    invariant @earliest == before.earliest.with_item_at(at, @earliest[at])
-    invariant every turn in turns { turn < state.size }
     invariant every turn in all {
       turns.has(turn) or has_taken_in(dynamics, @seen.keys(), @earliest, [], at, turn)
     }

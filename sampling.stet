@@ -136,8 +136,6 @@ proof fn ignores_counts(
 
   claim are_patterns(dynamics, fixed, after) and is_index(dynamics, known, after)
   claim every at, finding in after { finding.entry(dynamics) == before[at].entry(dynamics) }
-
-  prove every at, finding in after { finding.entry(dynamics) == before[at].entry(dynamics) }
 }
 
 proof fn adds_pattern(
@@ -166,20 +164,9 @@ proof fn adds_pattern(
     if was_known.has(state) { not leads_to(dynamics, states[0], state) }
   }
 
-  reach.pattern_is_final(dynamics, states, states[0])
   prove every state: State { leads_to(dynamics, states[0], state) == states.has(state) } by {
     if leads_to(dynamics, states[0], state) {
       reach.stays_inside(dynamics, states, states[0], state)
     }
   }
-
-  prove every at, finding in findings {
-    not leads_to(dynamics, finding.entry(dynamics), states[0])
-      and not leads_to(dynamics, states[0], finding.entry(dynamics))
-  } by {
-    reach.leads_to_itself(dynamics, finding.entry(dynamics))
-    prove was_known.get(finding.entry(dynamics)) == at
-  }
-
-  prove are_patterns(dynamics, fixed, findings + [new])
 }

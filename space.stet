@@ -30,9 +30,6 @@ pub fn Space.new(dynamics: Dynamics, fixed: [Bool?]) -> Space {
   changes.reserve(1 << free.size)
   for number in 0..1 << free.size {
     invariant agrees(state, fixed) and changes.size == number
-    invariant every done, bits in changes {
-      are_changes(dynamics, starting_state(fixed, done), free, bits)
-    }
 
     load(edit state, fixed, free, number)
     changes.push(changes_in(dynamics, state, free))
@@ -47,13 +44,6 @@ fn free_nodes(fixed: [Bool?]) -> List<Size> {
   var free = List<Size>()
   for node, value in fixed {
     invariant free.size == bit_of(fixed, node)
-    invariant every bit, other in free {
-      other < node and fixed[other] is none and bit_of(fixed, other) == bit
-    }
-
-    invariant every other in 0..node {
-      fixed[other] is not none or free.get(bit_of(fixed, other)) == other
-    }
 
     if value is none { free.push(node) }
   }
@@ -65,12 +55,7 @@ fn load(edit state: State, fixed: [Bool?], free: [Size], number: Size) {
   proved require agrees(state, fixed) and are_free_nodes(fixed, free)
   claim state == starting_state(fixed, number) and agrees(state, fixed)
 
-  for bit, node in free {
-    invariant agrees(state, fixed)
-    invariant every done in 0..bit { state[free[done]] == is_set(number, done) }
-
-    state[node] = (number >> bit) & 1 == 1
-  }
+  for bit, node in free { state[node] = (number >> bit) & 1 == 1 }
 }
 
 fn changes_in(dynamics: Dynamics, state: State, free: [Size]) -> u32 {

@@ -34,13 +34,6 @@ spec fn is_in_like(dynamics: Dynamics, start: [Bool], states: [State], node: Int
   }
 }
 
-proof fn differs_at_node(state: [Bool], other: [Bool], node: Size) {
-  require node < state.size, cleared(state, node) == cleared(other, node)
-  claim other.size == state.size and other == state.with_item_at(node, other[node])
-
-  prove every at in 0..state.size { cleared(state, node)[at] == cleared(other, node)[at] }
-}
-
 proof fn starts_from_first(dynamics: Dynamics, states: [State], node: Size) {
   require could_match(dynamics, states, node)
   claim if has_like(dynamics, states, node) {
@@ -48,19 +41,6 @@ proof fn starts_from_first(dynamics: Dynamics, states: [State], node: Size) {
       dynamics.held[node] != not is_on
         and is_in_like(dynamics, states[0].with_item_at(node, is_on), states, node)
     }
-  }
-
-  prove every others: List<State> {
-    every other in others {
-      if is_like(dynamics, others, states, node)
-          and cleared(states[0], node) == cleared(other, node) {
-        node < other.size
-          and dynamics.held[node] != not other[node]
-          and is_in_like(dynamics, states[0].with_item_at(node, other[node]), states, node)
-      }
-    }
-  } by {
-    differs_at_node(states[0], other, node)
   }
 }
 
@@ -72,14 +52,7 @@ proof fn is_at_most_double(others: [State], states: [State], wanted: Set<State>,
 
   off = wanted.keys().map(state => state[..])
   on = off.map(state => if node < state.size { state.with_item_at(node, true) } else { state })
-  prove every other in others { (off + on).has(other) } by {
-    prove off.has(cleared(other, node))
-    prove every at, state in off {
-      if state == cleared(other, node) {
-        other == (off + on)[at] or other == (off + on)[off.size + at]
-      }
-    }
-  }
+  prove every other in others { (off + on).has(other) } by { prove off.has(cleared(other, node)) }
 
   pigeonhole(others, state => state[..], off + on)
 }
@@ -140,13 +113,6 @@ proof fn compares_sets(
 ) {
   require is_without(found, arrived, node), is_without(wanted, states, node)
   claim (found == wanted) == (are_among(states, arrived, node) and are_among(arrived, states, node))
-
-  if are_among(states, arrived, node) and are_among(arrived, states, node) {
-    prove every state in found { wanted.has(state) }
-    prove every state in wanted { found.has(state) }
-    pigeonhole(found.keys(), state => state, wanted.keys())
-    pigeonhole(wanted.keys(), state => state, found.keys())
-  }
 }
 
 // A pattern that's missing is a real change, and if a complete report has none, there's no other.
@@ -171,8 +137,6 @@ proof fn missing_decides(
       prove every at, pattern in report.patterns {
         if pattern.states.has(states[0]) { has_like(to, states, node) }
       } by {
-        is_within(from, states, pattern.states, states[0])
-        is_within(from, pattern.states, states, states[0])
         same_states_are_alike(to, pattern.states, states, node)
       }
     }
@@ -184,8 +148,4 @@ proof fn same_states_are_alike(dynamics: Dynamics, one: [State], other: [State],
   require every state in other { one.has(state) }
   require has_like(dynamics, one, node)
   claim has_like(dynamics, other, node)
-
-  prove every others: List<State> {
-    if is_like(dynamics, others, one, node) { is_like(dynamics, others, other, node) }
-  }
 }

@@ -13,8 +13,6 @@ proof fn ignores_order(dynamics: Dynamics, fixed: [Bool?], found: [Finding], ran
   claim are_patterns(dynamics, fixed, ranked)
   claim every finding in ranked { found.has(finding) }
   claim if is_census(dynamics, fixed, found) { is_census(dynamics, fixed, ranked) }
-
-  prove every finding in found { ranked.has(finding) }
 }
 
 proof fn lists_each_once(
@@ -51,7 +49,6 @@ proof fn misses_none(dynamics: Dynamics, fixed: [Bool?], findings: [Finding], pa
       }
     }
   } by {
-    reach.can_still_end(dynamics, state, patterns[at].states[0], state)
     reach.stays_inside(dynamics, patterns[at].states, patterns[at].states[0], state)
   }
 }

@@ -60,8 +60,6 @@ proof fn passes_back(
       starting_state(space.fixed, entry),
     )
   }
-
-  prove is_possible(space, entries, source, fate)
 }
 
 spec fn has_fate(space: Space, fates: [Fate?], state: [Bool], fate: Fate?) -> Bool {
@@ -111,8 +109,6 @@ proof fn ends_as_fated(space: Space, entries: [Size], fates: [Fate?], number: In
   )
   claim every at, entry in entries { at == pattern or not is_way(space, number, entry) }
 
-  prove is_possible(space, entries, number, :ends_in(pattern))
-
   state = starting_state(space.fixed, number)
   prove every to: State {
     if leads_to(space.dynamics, state, to) {
@@ -120,9 +116,6 @@ proof fn ends_as_fated(space: Space, entries: [Size], fates: [Fate?], number: In
     }
   } by {
     keeps_fate(space, entries, fates, number, to)
-    prove every other, fate in fates {
-      if fate == fates[number] { is_way(space, other, entries[pattern]) }
-    }
   }
 
   prove every at, entry in entries {
@@ -146,12 +139,6 @@ proof fn finds_all_patterns(space: Space, entries: [Size], fates: [Fate?]) {
       and every j, other in entries { at == j or not is_way(space, entry, other) }
   } by {
     if fates[entry] is :ends_in(pattern) { ends_as_fated(space, entries, fates, entry, pattern) }
-  }
-
-  prove every number, fate in fates {
-    any entry in entries { is_way(space, number, entry) }
-  } by {
-    if fate is some(given) { prove is_possible(space, entries, number, given) }
   }
 
   prove every start: State {
@@ -180,12 +167,7 @@ proof fn fate_is_true(space: Space, entries: [Size], fates: [Fate?], number: Int
     finds_all_patterns(space, entries, fates)
     prove every j, other in entries {
       if is_way(space, number, other) { j == at }
-    } by {
-      reach.can_still_end(space.dynamics, state, starting_state(space.fixed, other), entry)
-      prove is_way(space, other, entries[at])
     }
-
-    if fates[number] is some(fate) { prove is_possible(space, entries, number, fate) }
   }
 }
 

@@ -107,8 +107,6 @@ spec fn is_search(
 proof fn begins(dynamics: Dynamics, start: State) {
   require start.size == dynamics.rules.size
   claim is_search(dynamics, [start], [0], [0], [])
-
-  reach.leads_to_itself(dynamics, start)
 }
 
 // A state on the path leads to every later one.
@@ -123,10 +121,7 @@ proof fn ancestor_leads_on(
   decreases child
   claim leads_to(dynamics, seen[ancestor], seen[child])
 
-  if child == ancestor {
-    reach.leads_to_itself(dynamics, seen[child])
-  } else {
-    prove has_parent(dynamics, seen, ancestor, child)
+  if child > ancestor {
     prove every parent in ancestor..child {
       if is_step(dynamics, seen[parent], seen[child]) {
         leads_to(dynamics, seen[ancestor], seen[child])
@@ -201,16 +196,6 @@ proof fn other_turns_add_nothing(
   }
 
   claim is_done(dynamics, seen, earliest, [], at)
-
-  prove every turn in 0..dynamics.rules.size {
-    has_taken_in(dynamics, seen, earliest, [], at, turn)
-  } by {
-    if dynamics.update is :together and not turns.is_empty() {
-      prove dynamics.updated(seen[at], turn) == dynamics.updated(seen[at], turns[0])
-    } else if not turns.has(turn) {
-      prove dynamics.updated(seen[at], turn) == seen[at]
-    }
-  }
 }
 
 // Changing the earliest of the path's last state leaves the others done.
@@ -228,17 +213,6 @@ proof fn keeps_done(
     path.last() == at
   require every number in 0..seen.size { number == at or earliest[number] == was[number] }
   claim is_search(dynamics, seen, earliest, path, turns)
-
-  prove is_on(path, at)
-  prove every number in 0..seen.size {
-    every turn in 0..dynamics.rules.size {
-      if not is_on(path, number) { has_taken_in(dynamics, seen, earliest, path, number, turn) }
-    }
-  } by {
-    prove has_taken_in(dynamics, seen, was, path, number, turn)
-  }
-
-  prove is_done_off_path(dynamics, seen, earliest, path)
 }
 
 proof fn goes_on(
@@ -257,35 +231,21 @@ proof fn goes_on(
   require next == dynamics.updated(seen[path[turns.size]], turn)
   claim is_search(dynamics, seen + [next], earliest + [count], path + [count], turns + [turn])
 
-  (more, at) = (seen + [next], path[turns.size])
+  more = seen + [next]
   reach.leads_to_itself(dynamics, next)
-  prove leads_back(dynamics, more, earliest + [count])
   prove every i, number in path + [count] {
     more[number] == dynamics.end_of(more[0], (turns + [turn])[..i])
   } by {
-    if i < path.size {
-      prove (turns + [turn])[..i] == turns[..i]
-    } else {
-      prove (turns + [turn])[..i] == turns + [turn]
-      prove (turns + [turn])[..turns.size] == turns[..turns.size]
-    }
+    if i < path.size { prove (turns + [turn])[..i] == turns[..i] }
   }
 
-  prove is_path(dynamics, more, path + [count], turns + [turn])
-  prove is_step(dynamics, more[at], more[count])
   prove every ancestor in path {
     every child in ancestor + 1..more.size { has_parent(dynamics, more, ancestor, child) }
   } by {
-    if child < count {
-      prove has_parent(dynamics, seen, ancestor, child)
-    } else {
-      prove ancestor <= at
-    }
+    if child < count { prove has_parent(dynamics, seen, ancestor, child) }
   }
 
-  prove has_parents(dynamics, more, path + [count])
   prove every number in 0..count { is_on(path + [count], number) == is_on(path, number) }
-  prove is_on(path + [count], count) by { prove (path + [count])[path.size] == count }
   prove every number in 0..count {
     every other_turn in 0..dynamics.rules.size {
       if not is_on(path, number) {
@@ -295,8 +255,6 @@ proof fn goes_on(
   } by {
     prove has_taken_in(dynamics, seen, earliest, path, number, other_turn)
   }
-
-  prove is_done_off_path(dynamics, more, earliest + [count], path + [count])
 }
 
 proof fn backs_up(
@@ -312,16 +270,7 @@ proof fn backs_up(
   claim turns.size > 0
     and is_search(dynamics, seen, earliest, path[..turns.size], turns[..turns.size - 1])
 
-  prove turns.size > 0
-
-  (shorter, fewer) = (path[..turns.size], turns[..turns.size - 1])
-  prove every i in 0..shorter.size { fewer[..i] == turns[..i] }
-  prove is_path(dynamics, seen, shorter, fewer)
-  prove has_parents(dynamics, seen, shorter)
-  prove every number in 0..seen.size {
-    is_on(shorter, number) == (is_on(path, number) and number < at)
-  }
-
+  shorter = path[..turns.size]
   prove every number in 0..seen.size {
     every turn in 0..dynamics.rules.size {
       if not is_on(shorter, number) {
@@ -329,14 +278,10 @@ proof fn backs_up(
       }
     }
   } by {
-    if number == at {
-      prove has_taken_in(dynamics, seen, earliest, [], number, turn)
-    } else {
+    if number != at {
       prove has_taken_in(dynamics, seen, earliest, path, number, turn)
     }
   }
-
-  prove is_done_off_path(dynamics, seen, earliest, shorter)
 }
 
 // The path's last state is done, and isn't known to lead to an earlier one.
@@ -370,14 +315,12 @@ proof fn stays_after_root(
   claim earliest[number] >= root
 
   if number > root {
-    prove has_parent(dynamics, seen, root, number)
     prove every parent in root..number {
       every turn in 0..dynamics.rules.size {
         if seen[number] == dynamics.updated(seen[parent], turn) { earliest[number] >= root }
       }
     } by {
       stays_after_root(dynamics, seen, earliest, path, root, parent)
-      prove has_taken_in(dynamics, seen, earliest, [], parent, turn)
     }
   }
 }
@@ -415,7 +358,6 @@ proof fn completes_pattern(
   require is_done(dynamics, seen, earliest, [], root), earliest[root] == root
   claim is_pattern(dynamics, seen[root..])
 
-  prove every number in root + 1..seen.size { not is_on(path, number) }
   prove every number in root + 1..seen.size {
     every turn in 0..dynamics.rules.size {
       has_taken_in(dynamics, seen, earliest, [], number, turn)
@@ -423,8 +365,6 @@ proof fn completes_pattern(
   } by {
     prove has_taken_in(dynamics, seen, earliest, path, number, turn)
   }
-
-  prove is_root(dynamics, seen, earliest, path, root)
 
   root_has_pattern(dynamics, seen, earliest, path, root)
 }
@@ -440,18 +380,13 @@ proof fn root_has_pattern(
   claim is_pattern(dynamics, seen[root..])
 
   states = seen[root..]
-  prove every other in root..seen.size { states.has(seen[other]) } by {
-    prove states[other - root] == seen[other]
-  }
 
   prove every i, state in states {
     every turn in 0..dynamics.rules.size { states.has(dynamics.updated(state, turn)) }
   } by {
     stays_after_root(dynamics, seen, earliest, path, root, root + i)
-    prove has_taken_in(dynamics, seen, earliest, [], root + i, turn)
   }
 
-  prove dynamics.is_closed(states)
   prove every i, from in states {
     every j, to in states { leads_to(dynamics, from, to) }
   } by {

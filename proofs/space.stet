@@ -53,19 +53,9 @@ pub proof fn after_is_update(space: Space, number: Int, bit: Int) {
   claim starting_state(space.fixed, space.numbered_after(number, bit))
     == space.dynamics.updated(starting_state(space.fixed, number), space.free[bit])
 
-  (state, next) = (starting_state(space.fixed, number), space.numbered_after(number, bit))
+  state = starting_state(space.fixed, number)
   prove are_changes(space.dynamics, state, space.free, space.changes[number])
   flips_bits(u32(number), space.changes[number], space.free.size, bit)
-  prove every node in 0..state.size {
-    starting_state(space.fixed, next)[node] == space.dynamics.updated(state, space.free[bit])[node]
-  } by {
-    if space.fixed[node] is none {
-      prove space.free.get(bit_of(space.fixed, node)) == node
-      prove (node == space.free[bit]) == (bit_of(space.fixed, node) == bit)
-    } else {
-      prove space.dynamics.updated_node(state, node) == state[node]
-    }
-  }
 }
 
 // Any turn either changes nothing, or does what some free node's turn does.
@@ -78,14 +68,10 @@ pub proof fn update_is_after(space: Space, number: Int, turn: Int) {
       == starting_state(space.fixed, space.numbered_after(number, bit))
   }
 
-  prove is_trap(space.dynamics, space.fixed) and are_free_nodes(space.fixed, space.free)
   if space.fixed[turn] is none {
     after_is_update(space, number, bit_of(space.fixed, turn))
   } else if space.update is :together and space.free.size > 0 {
     after_is_update(space, number, 0)
-    prove space.dynamics.updated(state, turn) == space.dynamics.updated(state, space.free[0])
-  } else {
-    prove space.dynamics.updated(state, turn) == state
   }
 }
 
@@ -118,8 +104,6 @@ pub proof fn has_number(space: Space, state: [Bool]) {
   require agrees(state, space.fixed)
   claim any number in 0..space.changes.size { state == starting_state(space.fixed, number) }
 
-  prove are_free_nodes(space.fixed, space.free)
-
   number_has_bits(state, space.free, space.free.size)
   prove state == starting_state(space.fixed, number_of(state, space.free, space.free.size))
 }
@@ -129,12 +113,6 @@ pub proof fn has_one_number(space: Space, one: Int, other: Int) {
   require 0 <= one < space.changes.size, 0 <= other < space.changes.size
   require starting_state(space.fixed, one) == starting_state(space.fixed, other)
   claim one == other
-
-  prove are_free_nodes(space.fixed, space.free)
-  prove every bit, node in space.free { is_set(one, bit) == is_set(other, bit) } by {
-    prove starting_state(space.fixed, one)[node] == is_set(one, bit)
-    prove starting_state(space.fixed, other)[node] == is_set(other, bit)
-  }
 
   same_bits(u32(one), u32(other), space.free.size)
 }
