@@ -1,4 +1,6 @@
 // Finds every final pattern, by building the graph of all the starting states.
+//
+// The graph and the searches here aren't proved. `fates.count_starts` confirms what they find.
 
 import graph { Graph }
 import ./dynamics { Dynamics }

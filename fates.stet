@@ -90,7 +90,7 @@ fn is_settled(space: Space, entries: [Size], fates: [Fate?]) -> Bool {
     if fate is :undecided { continue }
     for bit in 0..space.free.size {
       if fates[space.after(number, bit)] != fate { return false }
-      if space.update is :together { break }
+      if space.update is :together { break }  // Any node's turn is everyone's.
     }
   }
 

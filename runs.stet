@@ -30,8 +30,8 @@ pub fn run(
   require limit >= 1, start.size == dynamics.rules.size
   claim 1 <= result.explored <= limit
 
-  // `explored` is the work that it really did. It comes back to a state once for each that it left
-  // it for.
+  // `explored` is the work that it really did. It works out a state's updates when it first gets
+  // there, and again each time that it backs up to it.
   claim Search.visit.calls.size == result.explored
   claim Dynamics.turns.calls.size < 2 * result.explored
 
@@ -46,11 +46,7 @@ pub fn run(
       and every state in arrival.states { not known.has(state) }
   }
 
-  claim if result.ending is :known(pattern) {
-    any state: State {
-      leads_to(dynamics, start, state) and known.get(state) == pattern
-    }
-  }
+  claim if result.ending is :known(pattern) { known.get(result.last) == pattern }
 
   // It only gives up if the start leads to more states than the limit.
   claim if result.ending is :unfinished {
@@ -81,8 +77,9 @@ pub fn run(
     }
 
     spec was = search.earliest
-    if search.pick_unseen(dynamics, at, edit rng) is some((turn, next)) {
-      proof keeps_done(dynamics, seen, was, search.earliest, path, turns, at)
+    unseen = search.pick_unseen(dynamics, at, edit rng)
+    proof keeps_done(dynamics, seen, was, search.earliest, path, turns, at)
+    if take unseen is some((turn, next)) {
       proof goes_on(dynamics, seen, search.earliest, path, turns, turn, next, explored)
       if explored == limit {
         prove every states: List<State> {
@@ -105,13 +102,11 @@ pub fn run(
       path.push(explored)
       turns.push(turn)
     } else if search.earliest[at] == at {
-      proof keeps_done(dynamics, seen, was, search.earliest, path, turns, at)
       proof completes_pattern(dynamics, seen, search.earliest, path, turns, at)
       states = search.seen.into_list().split_off(at)
       prove states == seen[at..]
       return Run { ending: :arrived(Arrival { states, turns }), explored, last }
     } else {
-      proof keeps_done(dynamics, seen, was, search.earliest, path, turns, at)
       proof backs_up(dynamics, seen, search.earliest, path, turns, at)
       _ = path.pop()
       _ = turns.pop()

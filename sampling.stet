@@ -1,5 +1,7 @@
 // Finds final patterns by runs from random starting states, for a network that's over the budget.
 
+part proofs/sampling
+
 import random { Rng }
 import ./dynamics { Dynamics }
 import ./reach { is_pattern, leads_to }
@@ -106,67 +108,4 @@ pub spec fn runs_into(dynamics: Dynamics, state: [Bool], calls: [CallOf<runs.run
       and run.ending is not :unfinished
       and leads_to(dynamics, state, run.last)
   )
-}
-
-// `known` has just the states of these patterns, each with its own pattern's position.
-spec fn is_index(dynamics: Dynamics, known: Map<State, Size>, findings: [Finding]) -> Bool {
-  (every state: State {
-    if known.get(state) is some(at) { at < findings.size }
-  })
-    and every at, finding in findings {
-      every state: State {
-        (known.get(state) == at) == leads_to(dynamics, finding.entry(dynamics), state)
-      }
-    }
-}
-
-proof fn ignores_counts(
-  dynamics: Dynamics,
-  fixed: [Bool?],
-  known: Map<State, Size>,
-  before: [Finding],
-  after: [Finding],
-) {
-  require are_patterns(dynamics, fixed, before),
-    is_index(dynamics, known, before),
-    before.size == after.size
-  require every at, finding in after {
-    finding.start == before[at].start and finding.turns == before[at].turns
-  }
-
-  claim are_patterns(dynamics, fixed, after) and is_index(dynamics, known, after)
-  claim every at, finding in after { finding.entry(dynamics) == before[at].entry(dynamics) }
-}
-
-proof fn adds_pattern(
-  dynamics: Dynamics,
-  fixed: [Bool?],
-  was_known: Map<State, Size>,
-  known: Map<State, Size>,
-  findings: [Finding],
-  new: Finding,
-  states: [State],
-) {
-  require are_patterns(dynamics, fixed, findings), is_index(dynamics, was_known, findings)
-  require is_pattern(dynamics, states), agrees(new.start, fixed), new.entry(dynamics) == states[0]
-  require every state in states { not was_known.has(state) }
-  require every state: State {
-    if states.has(state) {
-      known.get(state) is some(at) and at == findings.size
-    } else {
-      known.get(state) == was_known.get(state)
-    }
-  }
-
-  claim are_patterns(dynamics, fixed, findings + [new])
-    and is_index(dynamics, known, findings + [new])
-  claim every state: State {
-    if was_known.has(state) { not leads_to(dynamics, states[0], state) }
-  }
-
-  prove every state: State { leads_to(dynamics, states[0], state) == states.has(state) } by {
-    if leads_to(dynamics, states[0], state) {
-      reach.stays_inside(dynamics, states, states[0], state)
-    }
-  }
 }
