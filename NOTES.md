@@ -18,7 +18,7 @@
 - Patterns are listed with the highest count first. The same network and options always give the same report.
 - If nodes update together, a pattern's states are in the order of its cycle, from where the route enters.
 - In a complete report, a route is a shortest one from its start, and is a single state only if nothing outside the pattern leads in. In a sample, it's the path of the first run that arrived.
-- A sample draws its starts with replacement, and a state that two runs visit is charged to the budget twice.
+- A sample draws its starts evenly and with replacement, and a state that two runs visit is charged to the budget twice.
 - The budget covers the search. Listing a pattern's states visits them again, and so does checking whether a hold loses or gains it, up to four times over.
 - A hold may be given twice, or tried on a node that's already held that way. `try_every_hold` skips nodes that are held.
 - A network may have no nodes. It then has one steady state.

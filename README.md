@@ -69,14 +69,38 @@ Time and memory grow with the budget. In our trials, every state of 20 free node
 Each of the `effects` has its own `report`, the positions of the baseline's patterns that are `lost`, and of its own that are `gained`. Patterns are compared as sets of states, leaving out the held node. The `verdict` is `:changed`, `:unchanged`, or `:no_change_found` if either report is a sample. A pattern that a sample only missed is never called lost or gained.
 
 ## What's proved
-These hold for every report that's returned, whether complete or sampled:
-- No allowed update leads out of a reported pattern.
+These hold whenever `explore`, `try_holds` or `try_every_hold` returns, for a network of any size. The claims are in exploring.stet and effects.stet, and the functions that you import are proved to give the same answers.
+
+Of every report:
+- No allowed update leads out of a reported pattern, and each of its states leads to all the others. No state is listed twice, in one pattern or in two.
 - A held node has its held value in every state of every pattern and route.
 - A route takes only allowed updates, and ends in its pattern.
+- Once the fixed nodes have their values, no update changes them, and every final pattern has those values. So fixing forced nodes loses none.
 - Counts are labeled exact just when the budget covers every starting state. They then add up, with the undecided ones, to the number of starting states. In a sample, they add up with the unfinished runs to the number of runs.
-- A verdict is `:unchanged` only if both reports are complete, and `:changed` just when a pattern is listed as lost or gained.
 
-It's also proved that once the forced nodes have their values, no update changes them. "Allowed" refers to the rules as the network stores them: turning your named nodes into those is only tested.
+Of a complete report:
+- It has every final pattern that obeys the holds.
+- A pattern's count is the number of starting states that can end nowhere else.
+
+Of a sample:
+- A pattern's count is the number of runs that ended in it.
+- Its runs visit exactly as many states as the budget, and work out a state's updates at most twice that many times. Listing the patterns and comparing them come on top of that.
+
+Of a comparison:
+- Each hold is explored with all of your other options. `try_every_hold` tries both values of each node that isn't held, and no other hold.
+- A reported pattern is listed as lost or gained just if the network on the other side has no final pattern with the same states, leaving out the held node. That's so even in a sample.
+- A verdict is `:changed` just when a pattern is listed as lost or gained. It's `:unchanged` only if both reports are complete, and the network has the same final patterns with the hold as without it. It's `:no_change_found` only if a report is a sample.
+
+The three functions fail only for a hold that names no node or contradicts another. A `Network` that's built has the rules and inputs that you gave `Node.threshold` and `Node.truth_table`, and "allowed" refers to those rules.
+
+## What's checked on every call
+A complete report's patterns are proposed by Stet's graph library, whose search isn't proved. fates.stet checks them against the rules, and panics if one is missing, repeated or not final. So for a complete report, what's said above about finding the right patterns and their counts rests on that check. The check is proved to let no wrong answer through. That the search always passes it is only tested.
 
 ## What's only tested
-That each state of a pattern leads to all the others, that a complete report misses no pattern and lists none twice, that each start is counted for the right pattern, that fixing forced nodes loses none, that a sample's work stays within its budget, and that the right patterns are listed as lost or gained. The tests compare the package with a plain model on random networks, and with published results for the cell cycles of yeast and mammals.
+- That a call returns at all, without a panic.
+- That a sample draws its starts and its updates evenly.
+- That every node which is forced gets fixed, and only if `fix_forced` is on.
+- That a complete report's route is a shortest one, and the order of patterns and of a cycle's states.
+- `Node.tabulate`, which networks are refused, the helpers that read a report, and the text of reports and errors.
+
+The tests compare the package with a plain model on random networks of up to 11 nodes, with figures worked out by hand for samples and for patterns of up to 65,536 states, and with published results for the cell cycles of yeast and mammals.
