@@ -39,3 +39,18 @@ test "an error names the node at fault" {
   expect ("{settle.explore(toggle(), options)}" catch e { "{e}" })
     == "can't hold c, which isn't a node"
 }
+
+fn refusal(nodes: [Node]) -> Text {
+  Network.new(nodes).names[0] catch e { "{e}" }
+}
+
+test "the other errors name their nodes too" {
+  a = Node.threshold("a", [], 0)
+  expect refusal([a, a]) == "two nodes are named a"
+  expect refusal([a, Node.threshold("b", [("a", 1), ("a", 1)], 0)]) == "b lists a twice"
+  expect refusal([Node.truth_table("a", ["a"], [true])])
+    == "the table of a needs 2^1 outputs, but has 1"
+
+  options = Options { update: :together, holds: [Hold.on("a"), Hold.off("a")] }
+  expect ("{settle.explore(toggle(), options)}" catch e { "{e}" }) == "can't hold a both on and off"
+}
