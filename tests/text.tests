@@ -32,6 +32,34 @@ test "a comparison says what each hold does" {
     """
 }
 
+// While the gate is on, which it is unless it's held, the other nodes flip in any order. Their one
+// pattern has 4,096 states, and holding the gate off replaces it with a steady state.
+fn gated_flippers() -> Network {
+  others = List.filled_by(12, at => Node.threshold("n{at}", [("gate", 1), ("n{at}", -1)], 1))
+  Network.new([Node.threshold("gate", [], 0)] + others)
+}
+
+test "a comparison says that its baseline is a sample, which may have missed a lost pattern" {
+  options = Options { update: :one_at_a_time, budget: 1_000 }
+  expect "{settle.try_holds(gated_flippers(), options, [Hold.off("gate")])}" == """
+    Baseline: A sample of 10 runs (10 unfinished). Patterns may be missing.
+    Holding gate off: changed
+    - gained: steady with nothing on
+    """
+}
+
+test "a comparison says which holds were sampled, and how many of their runs finished" {
+  options = Options { update: :one_at_a_time, budget: 1_000 }
+  holds = [Hold.on("n0"), Hold.off("gate")]
+  expect "{settle.try_holds(gated_flippers(), options, holds)}" == """
+    Baseline: A sample of 10 runs (10 unfinished). Patterns may be missing.
+    Holding n0 on: no change found
+    - with this hold: A sample of 10 runs (10 unfinished). Patterns may be missing.
+    Holding gate off: changed
+    - gained: steady with nothing on
+    """
+}
+
 test "an error names the node at fault" {
   expect (Network.new([Node.threshold("a", [("b", 1)], 0)]).names[0] catch e { "{e}" })
     == "a depends on b, which isn't a node"
