@@ -1,6 +1,6 @@
 // Compares the package with the model, on random networks.
 
-import settle { Complete, Options, Report, State, Update }
+import settle { Complete, Coverage, Hold, Options, Report, State, Update }
 import ./model { Model, states_with }
 
 fn sorted_patterns(report: Report) -> List<List<State>> {
@@ -107,6 +107,41 @@ test "a hold loses and gains what the model says, with any budget" (
       :unchanged => expect Set.of(before) == Set.of(after)
       :no_change_found =>
         expect [comparison.baseline, effect.report].any(report => report.coverage is :sample(_))
+    }
+  }
+}
+
+// Expects a warning if the text lists fewer patterns than there really are, and none if every
+// start was explored. Each sample's own summary says how many of its runs finished.
+fn expect_gaps_admitted(text: Str, is_short: Bool, coverages: [Coverage]) {
+  is_warned = text.contains("may be missing")
+  if is_short { expect is_warned }
+  if coverages.all(coverage => coverage is :complete(_)) { expect not is_warned }
+  for coverage in coverages {
+    if coverage is :sample(_) { expect text.contains("{coverage}") }
+  }
+}
+
+test "no text leaves out a pattern without a warning" (seed: Int, update: Update, spare: u8) {
+  model = Model.random(seed, update)
+  (network, true_patterns) = (model.network(), model.patterns().keys())
+  options = Options { ..model.options(), budget: 1 + spare % 32, seed }
+  report = settle.explore(network, options)
+  expect_gaps_admitted("{report}", report.patterns.size < true_patterns.size, [report.coverage])
+
+  for node, name in network.names {
+    if model.held[node] is not none { continue }
+    for is_on in [false, true] {
+      var held_model = copy model
+      held_model.held[node] = is_on
+      (before, after) = (without(node, true_patterns), without(node, held_model.patterns().keys()))
+      changes = positions_missing(before, after).size + positions_missing(after, before).size
+
+      comparison = settle.try_holds(network, options, [Hold { node: name, is_on }])
+      text = "{comparison}"
+      listed = text.count("- lost: ") + text.count("- gained: ")
+      coverages = [report.coverage, comparison.effects[0].report.coverage]
+      expect_gaps_admitted(text, listed < changes, coverages)
     }
   }
 }
