@@ -66,7 +66,9 @@ Time and memory grow with the budget. In our trials, every state of 20 free node
 ## Holding nodes
 `try_holds(network, options, holds)` explores a `baseline`, and then the network with each hold added by itself. `try_every_hold(network, options)` tries each node off and on. Each exploration gets the whole budget.
 
-Each of the `effects` has its own `report`, the positions of the baseline's patterns that are `lost`, and of its own that are `gained`. Patterns are compared as sets of states, leaving out the held node. The `verdict` is `:changed`, `:unchanged`, or `:no_change_found` if either report is a sample. A pattern that a sample only missed is never called lost or gained.
+Each of the `effects` has its own `report`, the positions of the baseline's patterns that are `lost`, and of its own that are `gained`. Patterns are compared as sets of states, leaving out the held node. The `verdict` is `:changed` if any is lost or gained. Otherwise it's `:unchanged`, or `:no_change_found` if either report is a sample.
+
+A pattern that a sample missed is never called lost or gained, even if it is. So `lost` may be incomplete if the baseline is a sample, and `gained` if the hold's report is. A printed comparison says which reports are samples, and how many of their runs are unfinished.
 
 ## What's proved
 These hold whenever `explore`, `try_holds` or `try_every_hold` returns, for a network of any size. The claims are in exploring.stet and effects.stet, and the functions that you import are proved to give the same answers.

@@ -33,12 +33,19 @@ pub data Effect {
 
 pub data Comparison { baseline: Report, effects: List<Effect> }
 
-// A summary, with a line for each hold, and then one for each pattern that it loses or gains.
+// A summary, with a line for each hold, and then one for each pattern that it loses or gains. Each
+// report that's a sample says so, since those lines may then be incomplete.
 pub Comparison is Shown {
   fn text(self) -> Text {
     var lines = List<Text>()
+    if @baseline.coverage is :sample(_) { lines.push("Baseline: {@baseline.coverage}") }
+
     for effect in @effects {
       lines.push("Holding {effect.hold}: {effect.verdict.name.replace("_", " ")}")
+      if effect.report.coverage is :sample(_) {
+        lines.push("- with this hold: {effect.report.coverage}")
+      }
+
       for at in effect.lost {
         lines.push("- lost: {@baseline.describe(@baseline.patterns[at])}")
       }
