@@ -71,7 +71,7 @@ Each of the `effects` has its own `report`, the positions of the baseline's patt
 A pattern that a sample missed is never called lost or gained, even if it is. So `lost` may be incomplete if the baseline is a sample, and `gained` if the hold's report is. A printed comparison says which reports are samples, and how many of their runs are unfinished.
 
 ## What's proved
-These hold whenever `explore`, `try_holds` or `try_every_hold` returns, for a network of any size. The claims are in exploring.stet and effects.stet, and the functions that you import are proved to give the same answers.
+These hold whenever `explore`, `try_holds` or `try_every_hold` returns, for a network of any size. The main claims are in exploring.stet and effects.stet, and the functions that you import are proved to give the same answers. A starting state is one in which the report's `fixed` nodes have their values, so by default the counts leave out every other state.
 
 Of every report:
 - No allowed update leads out of a reported pattern, and each of its states leads to all the others. No state is listed twice, in one pattern or in two.
@@ -88,10 +88,10 @@ Of a sample:
 - A pattern's count is the number of runs that ended in it.
 - Its runs visit exactly as many states as the budget, and work out a state's updates at most twice that many times. Listing the patterns and comparing them come on top of that.
 
-Of a comparison:
+Of a comparison, in which two patterns are the same if they have the same states once the held node is left out:
 - Each hold is explored with all of your other options. `try_every_hold` tries both values of each node that isn't held, and no other hold.
-- A reported pattern is listed as lost or gained just if the network on the other side has no final pattern with the same states, leaving out the held node. That's so even in a sample.
-- A verdict is `:changed` just when a pattern is listed as lost or gained. It's `:unchanged` only if both reports are complete, and the network has the same final patterns with the hold as without it. It's `:no_change_found` only if a report is a sample.
+- A reported pattern is listed as lost or gained just if the network on the other side doesn't have the same final pattern. That's so even in a sample.
+- A verdict is `:changed` just when a pattern is listed as lost or gained. It's `:unchanged` only if both reports are complete, and the network has the same final patterns with the hold as without it. Their counts, and the order of a cycle, may still differ. It's `:no_change_found` only if a report is a sample.
 
 The three functions fail only for a hold that names no node or contradicts another. A `Network` that's built has the rules and inputs that you gave `Node.threshold` and `Node.truth_table`, and "allowed" refers to those rules.
 
@@ -100,9 +100,9 @@ A complete report's patterns are proposed by Stet's graph library, whose search 
 
 ## What's only tested
 - That a call returns at all, without a panic.
-- That a sample draws its starts and its updates evenly.
+- That a sample finds any pattern: the claims would let every run be unfinished. That it draws its starts and its updates evenly.
 - That every node which is forced gets fixed, and only if `fix_forced` is on.
-- That a complete report's route is a shortest one, and the order of patterns and of a cycle's states.
-- `Node.tabulate`, which networks are refused, the helpers that read a report, and the text of reports and errors.
+- Where a route starts, and that a complete report's is a shortest one. The order of patterns and of a cycle's states.
+- `Node.tabulate`, which networks are refused, a report's `names`, the helpers that read a report, and the text of reports, comparisons and errors.
 
 The tests compare the package with a plain model on random networks of up to 11 nodes, with figures worked out by hand for samples and for patterns of up to 65,536 states, and with published results for the cell cycles of yeast and mammals.
