@@ -59,7 +59,7 @@ demo/main.stet is a larger example, and tests/examples.tests has two published c
 Each of the report's `patterns` has its `states` (one for a steady state), an example `route` into it, and a count of `starts`. A state is a `List<Bool>`, in the order of the nodes. The report's `coverage` says how to read the counts:
 
 - **`:complete`.** Every starting state fit the budget, and every final pattern is there. A count is `:exact(n)`: the starts that can end nowhere else. If the order of updates decides where a start ends, it's counted under `undecided`.
-- **`:sample`.** The budget was spent on runs from random starts, so patterns may be missing. A count is `:sampled(n)`: the runs that ended there. One node at a time, a run picks at random among the updates to states that it hasn't been in, so its shares don't estimate the exact counts. A run may use half of the budget that's left, and is counted under `unfinished` if that doesn't cover its route and all of its pattern. If most runs are unfinished, raise the budget or hold more nodes.
+- **`:sample`.** The budget was spent on runs from random starts, so patterns may be missing. A count is `:sampled(n)`: the runs that ended there. One node at a time, a run picks at random among the updates to states that it hasn't been in, so its shares estimate neither the exact counts nor the chances under plain random updates. A run may use half of the budget that's left. It's counted under `unfinished` if that runs out before it has found all of a pattern, or reached one that an earlier run found. If most runs are unfinished, raise the budget or hold more nodes.
 
 Time and memory grow with the budget. In our trials, every state of 20 free nodes took up to 3 seconds. With 24, updated one at a time, it took 25 seconds and 2 GB.
 
