@@ -1,13 +1,7 @@
 # Notes
 
 ## Open questions about the spec
-- **What is "forced"?** It's taken to mean the held nodes, and then each node whose rule can give only one answer once those are fixed. That loses no final pattern, but the starting states that are counted are only those that remain. Published counts usually cover every state, so `fix_forced: false` fixes the held nodes alone. Should that be the default? With two signals that fade, either of which sets a memory, the memory ends up on for exactly 1 of 2 starts by default, and for 7 of all 8.
-- **Which pattern does a start count for, if nodes update one at a time?** The order of updates may decide where it ends. An exact count has the starts that can end nowhere else, and the others are counted together as undecided. A sample counts where each random run ended. Should its shares be the chances under plain random updates? A run avoids the states that it has been in, which helps it finish but skews them: one network gave 47% where the chance is 59%.
-- **When does a hold "change the outcome"?** When a final pattern is lost or gained, looking only at the other nodes. A hold that only moves starts from one pattern to another doesn't count as a change. Should any of these count? Each is called unchanged today:
-  - The hold takes a pattern from 1 start of 256 to 255.
-  - The hold reverses a cycle, which keeps its states.
-  - The hold stops a node that oscillates, or takes away one of a switch's two steady states, and no other node shows it.
-- **Should the budget limit memory too?** It counts states, and nothing refuses a budget that the machine can't hold. Every state of 26 nodes, one at a time, took 12 GB, and the budget allows 30 nodes. A comparison keeps every report, so trying every hold on 60 independent switches took 3 GB at the default budget.
+None.
 
 ## Rules that must always hold
 1. A final pattern is closed: no allowed update leads out of it.
@@ -15,15 +9,33 @@
 3. A held node never changes.
 4. A count is called exact only when every starting state was explored, and then no final pattern is missing. Any other count is labeled as a sample.
 5. An example route takes only allowed updates, and ends in its pattern.
-6. An exploration stays within its budget.
+6. An exploration or a forecast stays within its budget. A forecast that has to sample gets a fresh one.
 7. A hold is said to change the outcome only if it does, and to leave it unchanged only if everything was explored.
+8. The true chance lies in every range that's given, and a sample gives no range.
+9. A complete forecast lists exactly the final patterns that its start can reach.
+10. A hold is said to raise or lower a chance only if its range lies wholly above or below the range with no hold added.
+
+Rules 1, 2, 3 and 5 hold of a forecast too.
 
 ## Other rules
+### Exploring and comparing
 - Patterns are listed with the highest count first. The same network and options always give the same report.
 - If nodes update together, a pattern's states are in the order of its cycle, from where the route enters.
 - In a complete report, a route is a shortest one from its start, and is a single state only if no starting state outside the pattern leads in. So it never shows a forced node taking its value. In a sample, it's the path of the first run that arrived.
 - A sample draws its starts evenly and with replacement, and a state that two runs visit is charged to the budget twice.
 - The budget covers the search. Listing a pattern's states visits them again, and so does checking whether a hold loses or gains it, up to four times over.
+- A hold doesn't count as a change if it only moves starts between patterns, reverses a cycle, or takes away something that only the held node shows.
+- The budget doesn't limit memory, and nothing refuses one that the machine can't hold.
 - A hold may be given twice, or tried on a node that's already held that way. `try_every_hold` skips nodes that are held.
 - A network may have no nodes. It then has one steady state.
 - A budget outside its range is a caller's mistake, and panics. `Budget.of(n)` checks one that comes from outside.
+
+### Forecasting and ranking
+- Patterns are ordered by their ranges, so two whose ranges overlap may be in either order. Ties stay in the order found.
+- In a complete forecast, a route is a shortest one from any starting state, so it's a single state if one of them is in the pattern. In a sample, it's the path of the first run that arrived, without its loops.
+- A sampled run is charged for its start, for each update that changes the state, and for the states that it searches to see whether it's in a pattern.
+- A sampled run may use half of the budget that's left, or as much as the longest finished run did. The sample ends when that much isn't left, since runs that were cut shorter would drag every share down.
+- A start or a goal may name a node twice with the same value. A start that gives a node both values fails even if the node is held.
+- Every pattern meets a goal that names no nodes. An unfinished run meets no goal.
+- If every pattern of a complete forecast meets the goal, its chance is exactly 1, and if none does, exactly 0.
+- A listed hold may be on a node of the goal. A chance that's halfway between two tenths of a percent is rounded up.
