@@ -9,7 +9,7 @@ import ./forcing
 import ./networks { Network }
 import ./reach { is_pattern }
 import ./reports { Pattern, Report }
-import ./rules { State, agrees }
+import ./rules { State, agrees, with_value }
 import ./runs
 
 // A sample can show that a hold changes the outcome, but not that it leaves it unchanged.
@@ -241,13 +241,6 @@ fn without_node(states: [State], node: Size) -> Set<State> {
   for state in states { set.put(with_value(state, node, false)) }
 
   set
-}
-
-fn with_value(take state: State, node: Size, is_on: Bool) -> State {
-  claim node < (old state).size and result == (old state).with_item_at(node, is_on)
-
-  state[node] = is_on
-  state
 }
 
 // The rest of this file defines the terms that the claims use.

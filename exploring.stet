@@ -129,7 +129,9 @@ fn search(dynamics: Dynamics, fixed: [Bool?], options: Options) -> (List<Finding
 }
 
 // Whether the budget covers every state of this many free nodes.
-fn fits(free_count: Size, budget: Budget) -> Bool { free_count <= 30 and 1 << free_count <= budget }
+pub fn fits(free_count: Size, budget: Budget) -> Bool {
+  free_count <= 30 and 1 << free_count <= budget
+}
 
 fn highest_first(take findings: List<Finding>) -> List<Finding> {
   claim is_permutation(result, old findings)

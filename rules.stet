@@ -120,6 +120,13 @@ fn Rule.has_row(
     or (input != false and @has_row(outputs, value, fixed, done + 1, 2 * prefix + 1))
 }
 
+pub fn with_value(take state: State, node: Size, is_on: Bool) -> State {
+  claim node < (old state).size and result == (old state).with_item_at(node, is_on)
+
+  state[node] = is_on
+  state
+}
+
 // The state has a value for each node, and each node that's fixed has its fixed value.
 pub spec fn agrees(state: [Bool], fixed: [Bool?]) -> Bool {
   state.size == fixed.size and every node, value in fixed { value is none or value == state[node] }

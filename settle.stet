@@ -9,6 +9,7 @@ import ./exploring
 import ./networks
 import ./reports
 import ./rules
+import ./starts
 
 pub type State = rules.State
 pub type Tie = rules.Tie
@@ -34,6 +35,10 @@ pub type Sample = reports.Sample
 pub type Comparison = effects.Comparison
 pub type Effect = effects.Effect
 pub type Verdict = effects.Verdict
+
+pub type Start = starts.Start
+pub type Rest = starts.Rest
+pub type StartError = starts.StartError
 
 // Returns the patterns that the network can never leave, each with a route into it and a count of
 // the starting states that end there.

@@ -2,7 +2,7 @@
 // answers call nothing in the package.
 
 import random { Rng }
-import settle { Hold, Network, Node, Options, State, Tie, Update }
+import settle { Hold, Network, Node, Options, Start, State, Tie, Update }
 
 data Weights { weights: List<Int>, level: Int, tie: Tie }
 type Kind = threshold(Weights) | truth_table(List<Bool>)
@@ -136,4 +136,34 @@ pub fn Model.forced(self) -> List<Bool?> {
   }
 
   fixed
+}
+
+// Makes a start that names about half of the nodes. Its starting states are returned with it.
+pub fn Model.random_start(self, seed: Int) -> (Start, List<State>) {
+  var rng = random.stream(seed, 1), values = List<Bool?>()
+  var start = Start { rest: if rng.chance(0.5) { :off } else { :unknown } }
+  for node, held in @held {
+    value: Bool? = if rng.chance(0.5) { rng.chance(0.5) } else { none }
+    if value == true { start.on.push("n{node}") }
+    if value == false { start.off.push("n{node}") }
+    rest: Bool? = if start.rest is :off { false } else { none }
+    values.push(held else value else rest)
+  }
+
+  (start, states_with(values))
+}
+
+// The fewest updates from any of the starts, for each state that they can reach.
+pub fn Model.distances(self, starts: [State]) -> Map<State, Int> {
+  var distances = Map.of(starts, state => (state, 0)), todo = Deque<State>()
+  for state in starts { todo.push_back(state) }
+  while todo.pop_front() is some(state) {
+    for next in @next_states(state) {
+      if distances.has(next) { continue }
+      distances[next] = distances[state] + 1
+      todo.push_back(next)
+    }
+  }
+
+  distances
 }
