@@ -73,7 +73,7 @@ fn updates_of(space: Space) -> Graph {
 }
 
 // Returns the members of each component that no edge leaves. Those are the final patterns.
-fn final_components(updates: Graph) -> List<List<u32>> {
+pub fn final_components(updates: Graph) -> List<List<u32>> {
   components = updates.strongly_connected_components()
   var finals = List<List<u32>>()
   for component in 0..components.count {
