@@ -29,6 +29,26 @@ pub fn Model.random_wide(seed: Int, update: Update) -> Model {
   Model { parts, held, update }
 }
 
+// Makes a network that tends to go round in loops before it ends, one node at a time. Its first two
+// nodes each turn on for good in a few states of the other three or four, and stop them.
+pub fn Model.random_restless(seed: Int) -> Model {
+  var rng = random.new(seed)
+  size = rng.between(5, 6)
+  inputs = List<Size>.filled_by(size, node => node)
+  parts = List.filled_by(size, node => {
+    outputs = List.filled_by(1 << size, row => {
+      own = (row >> (size - 1 - node)) & 1 == 1
+      if row >= 1 << (size - 2) { return node < 2 and own }
+      if node < 2 { rng.chance(0.15) } else { own != rng.chance(0.7) }
+    })
+
+    Part { inputs, kind: :truth_table(outputs) }
+  })
+
+  held = List<Bool?>.filled(size, none)
+  Model { parts, held, update: :one_at_a_time }
+}
+
 fn random_part(edit rng: Rng, size: Size, fewest_inputs: Size) -> Part {
   inputs = rng.sample(List<Size>.filled_by(size, node => node), rng.between(fewest_inputs, 4))
   if rng.chance(0.5) {
@@ -166,4 +186,39 @@ pub fn Model.distances(self, starts: [State]) -> Map<State, Int> {
   }
 
   distances
+}
+
+// The chance of ending in each of the model's patterns from these starts, which are equally likely.
+// It squares the table of one step's chances, until that stands for 2^40 steps.
+pub fn Model.chances(self, starts: [State]) -> Map<List<State>, F64> {
+  states = Set.of(@distances(starts).keys())
+  var table = states.map(state => {
+    next_states = @next_states(state)
+    states.map(other => F64(next_states.count(next => next == other)) / F64(next_states.size))
+  })
+
+  for _ in 0..40 {
+    table = table.map(row => {
+      var sums = List.filled(row.size, 0.0)
+      for via, first in row {
+        if first == 0.0 { continue }
+        for to, second in table[via] { sums[to] += first * second }
+      }
+
+      total = sums.sum()  // Scaling by this keeps the rounding from growing.
+      sums.map(sum => sum / total)
+    })
+  }
+
+  reached = @patterns().keys().filter(pattern => states.has(pattern[0]))
+  Map.of(reached, pattern => {
+    var total = 0.0
+    for row in table[..starts.size] {
+      for to, chance in row {
+        if pattern.has(states.key_at(to)) { total += chance }
+      }
+    }
+
+    (pattern, total / F64(starts.size))
+  })
 }
