@@ -85,7 +85,7 @@ pub fn explore(
   (findings, sample)
 }
 
-fn random_start(fixed: [Bool?], edit rng: Rng) -> State {
+pub fn random_start(fixed: [Bool?], edit rng: Rng) -> State {
   claim agrees(result, fixed)
 
   var start = State()
@@ -93,7 +93,7 @@ fn random_start(fixed: [Bool?], edit rng: Rng) -> State {
   start
 }
 
-fn remember(edit known: Map<State, Size>, states: [State], pattern: Size) {
+pub fn remember(edit known: Map<State, Size>, states: [State], pattern: Size) {
   claim every state: State {
     known.get(state) == if states.has(state) { pattern } else { (old known).get(state) }
   }
