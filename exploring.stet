@@ -133,7 +133,7 @@ pub fn fits(free_count: Size, budget: Budget) -> Bool {
   free_count <= 30 and 1 << free_count <= budget
 }
 
-fn highest_first(take findings: List<Finding>) -> List<Finding> {
+pub fn highest_first(take findings: List<Finding>) -> List<Finding> {
   claim is_permutation(result, old findings)
     and result.sum(finding => finding.count) == (old findings).sum(finding => finding.count)
   claim every at in 1..result.size { result[at - 1].count >= result[at].count }

@@ -30,9 +30,11 @@ pub data Pattern {
 pub fn Pattern.is_steady(self) -> Bool { @states.size == 1 }
 
 // The value that a node has throughout the pattern, or none if it varies.
-pub fn Pattern.value_of(self, node: Size) -> Bool? {
-  is_on = @states[0][node]
-  if @states.all(state => state[node] == is_on) { is_on } else { none }
+pub fn Pattern.value_of(self, node: Size) -> Bool? { value_throughout(@states, node) }
+
+pub fn value_throughout(states: [State], node: Size) -> Bool? {
+  is_on = states[0][node]
+  if states.all(state => state[node] == is_on) { is_on } else { none }
 }
 
 // Every starting state was explored. An undecided one can end in more than one pattern, depending

@@ -1,11 +1,13 @@
 // Finds where a network of on/off nodes settles: its steady states and cycles, routes into them,
-// and what holding a node changes.
+// what holding a node changes, and how likely each ending is from a chosen start.
 
 pub module
 
+import ./chances
 import ./dynamics
 import ./effects
 import ./exploring
+import ./forecasts
 import ./networks
 import ./reports
 import ./rules
@@ -39,6 +41,13 @@ pub type Verdict = effects.Verdict
 pub type Start = starts.Start
 pub type Rest = starts.Rest
 pub type StartError = starts.StartError
+pub type Forecast = forecasts.Forecast
+pub type Outcome = forecasts.Outcome
+pub type ForecastCoverage = forecasts.ForecastCoverage
+pub type Reached = forecasts.Reached
+pub type Chance = chances.Chance
+pub type Range = chances.Range
+pub type Share = chances.Share
 
 // Returns the patterns that the network can never leave, each with a route into it and a count of
 // the starting states that end there.
@@ -67,4 +76,11 @@ pub fn try_every_hold(network: Network, options: Options) -> Comparison fails Ho
   }
 
   try_holds(network, options, effects.every_hold(network, options))
+}
+
+// Returns the patterns that the start can end in, likeliest first, each with its chance and a route
+// into it. Only the held nodes are fixed, whatever `fix_forced` says.
+pub fn forecast(network: Network, options: Options, start: Start) -> Forecast
+    fails HoldError | StartError {
+  forecasts.forecast(network, options, start)
 }

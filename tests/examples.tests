@@ -24,6 +24,20 @@ pub fn flippers(size: Size) -> Network {
   Network.new(List.filled_by(size, at => Node.threshold("n{at}", [("n{at}", -1)], 0)))
 }
 
+// Nodes that turn off and stay off. If they aren't fixed, they put any network over the budget.
+pub fn fading(count: Size) -> List<Node> {
+  List.filled_by(count, at => Node.truth_table("fading{at}", [], [false]))
+}
+
+// x flips until p or q turns on for good. p can while x is on, and q while it's off.
+pub fn race() -> List<Node> {
+  [
+    Node.tabulate("x", ["x", "p", "q"], on => not on.has(true)),
+    Node.tabulate("p", ["p", "x", "q"], on => on[0] or (on[1] and not on[2])),
+    Node.tabulate("q", ["q", "x", "p"], on => on[0] or (not on[1] and not on[2])),
+  ]
+}
+
 // The cell cycle of budding yeast, from Li, Long, Lu, Ouyang and Tang (PNAS, 2004). The nodes that
 // turn off at a tie are those that the paper gives self-degradation.
 pub fn yeast() -> Network {

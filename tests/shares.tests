@@ -1,12 +1,7 @@
 // A sample's counts and its work, on networks where both can be worked out by hand.
 
 import settle { Network, Node, Options, Report, Sample }
-import ./examples { digits }
-
-// Nodes that turn off and stay off. If they aren't fixed, they put any network over the budget.
-fn fading(count: Size) -> List<Node> {
-  List.filled_by(count, at => Node.truth_table("fading{at}", [], [false]))
-}
+import ./examples { digits, fading }
 
 fn sample_of(report: Report) -> Sample {
   :sample(sample) = report.coverage else panic("the network is over the budget")
