@@ -19,8 +19,8 @@ const all_units = units_in_part * whole
 pub data Effort { passes: Size = 500, spare_updates: Size = 200_000_000 }
 
 // Returns a lower bound for each of the entries.
-pub fn lower_bounds(region: Region, endings: Endings, take effort: Effort) -> List<Parts> {
-  var flow = List<i128>.filled(region.states.size, 0)
+pub fn lower_bounds(region: Region, endings: Endings, limit: Effort) -> List<Parts> {
+  var flow = List<i128>.filled(region.states.size, 0), effort = limit
   flow[..region.start_count].fill(all_units / region.start_count)
 
   groups = undecided_groups(region, endings)
@@ -47,7 +47,10 @@ fn undecided_groups(region: Region, endings: Endings) -> List<List<u32>> {
   updates = Graph.of_u32_lists(region.successors)
   components = updates.strongly_connected_components()
   var groups = List.filled(components.count, List<u32>())
-  for number in reverse updates.postorder(List.filled_by(region.start_count, start => start)) {
+
+  // allow(slow-guard): The starts are checked once, which costs less than the search from them.
+  order = updates.postorder(List.filled_by(region.start_count, start => start))
+  for number in reverse order {
     if endings.decided[number] is none { groups[components.labels[number]].push(number) }
   }
 

@@ -4,9 +4,9 @@ import settle { Chance, Forecast, Hold, Network, Node, Options, Reached, Start, 
 import ./examples { digits, fading, race, toggle }
 import ./model { Model }
 
-const one_at_a_time = Options { update: :one_at_a_time }
-const together = Options { update: :together }
-const all_off = Start { rest: :off }
+pub const one_at_a_time = Options { update: :one_at_a_time }
+pub const together = Options { update: :together }
+pub const all_off = Start { rest: :off }
 
 // Whether the chance is a narrow range that holds the truth. A truth of 0 or 1 has to be exact.
 pub fn is_about(chance: Chance, truth: F64) -> Bool {
