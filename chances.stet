@@ -25,3 +25,31 @@ pub data Share { count: Size, runs: Size } where count <= runs and runs >= 1
 pub fn Share.fraction(self) -> F64 { F64(@count) / F64(@runs) }
 
 pub type Chance = range(Range) | sampled(Share)
+
+// The middle of the range, or the share, to the nearest thousandth.
+internal fn Chance.thousandths(self) -> Int {
+  match self {
+    :range(range) => (500 * (range.least + range.most) + whole / 2) / whole
+    :sampled(share) => Int((2_000 * i128(share.count) + share.runs) / (2 * share.runs))
+  }
+}
+
+// A narrow range is shown by its middle, and a wide one by its ends, which are rounded outward.
+pub Chance is Shown {
+  fn text(self) -> Text {
+    match self {
+      :sampled(share) => "{percent(@thousandths())} ({share.count.with_commas()} of {share.runs.with_noun("sampled run", "sampled runs")})"
+      :range(range) if range.most == 0 => "exactly 0%"
+      :range(range) if range.least == whole => "exactly 100%"
+      :range(range) if not range.is_narrow() =>
+        "{percent(1_000 * range.least / whole)} to {percent((1_000 * range.most).ceil_div(whole))}"
+      :range(_) => match @thousandths() {
+        0 => "under 0.1%"
+        1_000 => "over 99.9%"
+        else => percent(@thousandths())
+      }
+    }
+  }
+}
+
+fn percent(thousandths: Int) -> Text { "{thousandths / 10}.{thousandths % 10}%" }

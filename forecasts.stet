@@ -7,7 +7,7 @@ import ./exploring { Options, highest_first }
 import ./flows { Effort, lower_bounds }
 import ./networks { Network }
 import ./regions { Region }
-import ./reports { Finding, Sample, value_throughout }
+import ./reports { Coverage, Finding, Sample, describe, value_throughout }
 import ./rules { State }
 import ./starts { Start, StartError }
 import ./walks
@@ -41,6 +41,31 @@ pub data Forecast {
   patterns: List<Outcome>,
   coverage: ForecastCoverage,
 }
+
+pub ForecastCoverage is Shown {
+  fn text(self) -> Text {
+    match self {
+      :complete(reached) => {
+        all = "Explored every state that the start can reach ({reached.states.with_commas()})."
+        if not reached.has_wide_ranges { return all }
+        "{all} The network wanders for so long that the ranges are wider than 0.01%."
+      }
+      :sample(sample) => "{Coverage.sample(sample)}"
+    }
+  }
+}
+
+// A summary, with a line for each pattern.
+pub Forecast is Shown {
+  fn text(self) -> Text {
+    var lines: List<Text> = ["{@coverage}"]
+    for pattern in @patterns { lines.push("- {pattern.chance}: {@describe(pattern)}") }
+    lines.join("\n")
+  }
+}
+
+// Says which nodes are on throughout one of this forecast's patterns, and which vary.
+pub fn Forecast.describe(self, pattern: Outcome) -> Text { describe(@names, pattern.states) }
 
 pub fn forecast(network: Network, options: Options, start: Start) -> Forecast
     fails HoldError | StartError {

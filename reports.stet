@@ -87,7 +87,8 @@ pub Report is Shown {
   fn text(self) -> Text {
     var lines: List<Text> = ["{@coverage}"]
     if @fixed.any(value => value is not none) {
-      lines.push("Fixed on: {@names_with(true, @fixed)}. Fixed off: {@names_with(false, @fixed)}.")
+      (on, off) = (names_with(true, @names, @fixed), names_with(false, @names, @fixed))
+      lines.push("Fixed on: {on}. Fixed off: {off}.")
     }
 
     for pattern in @patterns { lines.push("- {pattern.starts}: {@describe(pattern)}") }
@@ -96,20 +97,22 @@ pub Report is Shown {
 }
 
 // Says which nodes are on throughout one of this report's patterns, and which vary.
-pub fn Report.describe(self, pattern: Pattern) -> Text {
-  values = List.filled_by(@names.size, node => pattern.value_of(node))
-  on = "{@names_with(true, values)} on"
-  if pattern.is_steady() { return "steady with {on}" }
-  "cycles through {pattern.states.size.with_commas()} states with {on} and {@names_with(none, values)} varying"
+pub fn Report.describe(self, pattern: Pattern) -> Text { describe(@names, pattern.states) }
+
+pub fn describe(names: [Text], states: [State]) -> Text {
+  values = List.filled_by(names.size, node => value_throughout(states, node))
+  on = "{names_with(true, names, values)} on"
+  if states.size == 1 { return "steady with {on}" }
+  "cycles through {states.size.with_commas()} states with {on} and {names_with(none, names, values)} varying"
 }
 
-fn Report.names_with(self, wanted: Bool?, values: [Bool?]) -> Text {
-  var names = List<Str>()
-  for node, name in @names {
-    if values[node] == wanted { names.push(name) }
+fn names_with(wanted: Bool?, names: [Text], values: [Bool?]) -> Text {
+  var found = List<Str>()
+  for node, name in names {
+    if values[node] == wanted { found.push(name) }
   }
 
-  if names.is_empty() { "nothing" } else { names.join(", ") }
+  if found.is_empty() { "nothing" } else { found.join(", ") }
 }
 
 // A search's way of naming a final pattern: these turns lead into it from `start`.

@@ -1,5 +1,5 @@
-import settle { Hold, Network, Node, Options }
-import ./examples { ring, toggle }
+import settle { Hold, Network, Node, Options, Start }
+import ./examples { fading, race, ring, toggle }
 
 test "a complete report says that its counts are exact" {
   expect "{settle.explore(toggle(), Options { update: :together })}" == """
@@ -81,4 +81,37 @@ test "the other errors name their nodes too" {
 
   options = Options { update: :together, holds: [Hold.on("a"), Hold.off("a")] }
   expect ("{settle.explore(toggle(), options)}" catch e { "{e}" }) == "can't hold a both on and off"
+}
+
+test "a complete forecast gives percentages" {
+  (options, start) = (Options { update: :one_at_a_time }, Start { rest: :off })
+  expect "{settle.forecast(Network.new(race()), options, start)}" == """
+    Explored every state that the start can reach (5).
+    - 66.7%: steady with q on
+    - 33.3%: steady with p on
+    """
+  expect "{settle.forecast(toggle(), Options { update: :together }, start)}" == """
+    Explored every state that the start can reach (2).
+    - exactly 100%: cycles through 2 states with nothing on and a, b varying
+    """
+}
+
+test "a sampled forecast says that it's one, and its shares are out of all runs" {
+  (network, start) = (Network.new(race() + fading(8)), Start { off: ["p", "q"], rest: :unknown })
+  options = Options { update: :one_at_a_time, budget: 100, seed: 2 }
+  expect "{settle.forecast(network, options, start)}" == """
+    A sample of 11 runs (1 unfinished). Patterns may be missing.
+    - 45.5% (5 of 11 sampled runs): steady with p on
+    - 45.5% (5 of 11 sampled runs): steady with q on
+    """
+}
+
+fn start_refusal(start: Start) -> Text {
+  "{settle.forecast(toggle(), Options { update: :together }, start)}" catch e { "{e}" }
+}
+
+test "a start's error names the node at fault" {
+  expect start_refusal(Start { on: ["c"], rest: :off }) == "the start names c, which isn't a node"
+  expect start_refusal(Start { on: ["a"], off: ["a"], rest: :off })
+    == "the start has a both on and off"
 }

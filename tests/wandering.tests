@@ -59,6 +59,8 @@ test "a far longer one stops with wide ranges, which still hold the true chances
       and range.low() <= truth <= range.high()
       and not range.is_narrow()
   }
+
+  expect "{forecast}".lines()[0].ends_with("so long that the ranges are wider than 0.01%.")
 }
 
 // Each stage turns on after the one before it, unless the stop turns on first. The stop can't once

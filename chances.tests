@@ -1,0 +1,26 @@
+// The range between two numbers of millionths.
+fn between(low: Int, high: Int) -> Chance {
+  parts = [low, high].map(millionths => Parts(i128(millionths) * whole / 1_000_000))
+  :range(Range { least: parts[0], most: parts[1] })
+}
+
+test "a narrow range is shown by its middle, and only a certainty as 0% or 100%" {
+  expect "{between(333_300, 333_390)}" == "33.3%"
+  expect "{between(62_500, 62_500)}" == "6.3%"
+  expect "{between(0, 0)}" == "exactly 0%"
+  expect "{between(0, 1)}" == "under 0.1%"
+  expect "{between(999_999, 1_000_000)}" == "over 99.9%"
+  expect "{between(1_000_000, 1_000_000)}" == "exactly 100%"
+}
+
+test "a wide range is shown by its ends, rounded outward" {
+  expect "{between(123_900, 456_100)}" == "12.3% to 45.7%"
+  expect "{between(500_000, 500_101)}" == "50.0% to 50.1%"
+  expect "{between(0, 1_000_000)}" == "0.0% to 100.0%"
+}
+
+test "a share says that it's sampled" {
+  expect "{Chance.sampled(Share { count: 2_000, runs: 3_000 })}"
+    == "66.7% (2,000 of 3,000 sampled runs)"
+  expect "{Chance.sampled(Share { count: 0, runs: 1 })}" == "0.0% (0 of 1 sampled run)"
+}
