@@ -160,7 +160,7 @@ fn compare(
   Effect { hold, report, lost, gained, verdict }
 }
 
-fn with_hold(options: Options, hold: Hold) -> Options {
+pub fn with_hold(options: Options, hold: Hold) -> Options {
   // The hold is added, and every other option stays as the caller gave it.
   claim result.holds == options.holds + [hold]
   claim Options { ..result, holds: options.holds } == options

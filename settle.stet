@@ -9,6 +9,7 @@ import ./effects
 import ./exploring
 import ./forecasts
 import ./networks
+import ./rankings
 import ./reports
 import ./rules
 import ./starts
@@ -49,6 +50,13 @@ pub type Chance = chances.Chance
 pub type Range = chances.Range
 pub type Share = chances.Share
 
+pub type Goal = starts.Goal
+pub type GoalError = starts.GoalError
+pub type Ranking = rankings.Ranking
+pub type Prospect = rankings.Prospect
+pub type RankedHold = rankings.RankedHold
+pub type Shift = rankings.Shift
+
 // Returns the patterns that the network can never leave, each with a route into it and a count of
 // the starting states that end there.
 pub fn explore(network: Network, options: Options) -> Report fails HoldError {
@@ -83,4 +91,22 @@ pub fn try_every_hold(network: Network, options: Options) -> Comparison fails Ho
 pub fn forecast(network: Network, options: Options, start: Start) -> Forecast
     fails HoldError | StartError {
   forecasts.forecast(network, options, start)
+}
+
+// Forecasts as the options say, and then once more with each of these holds added by itself, and
+// lists the holds by their chance of meeting the goal. Each forecast gets the whole budget.
+pub fn rank_holds(
+  network: Network,
+  options: Options,
+  start: Start,
+  goal: Goal,
+  holds: [Hold],
+) -> Ranking fails HoldError | StartError | GoalError {
+  rankings.rank_holds(network, options, start, goal, holds)
+}
+
+// Ranks holding each node off and on, apart from those that are held already or are in the goal.
+pub fn rank_every_hold(network: Network, options: Options, start: Start, goal: Goal) -> Ranking
+    fails HoldError | StartError | GoalError {
+  rank_holds(network, options, start, goal, rankings.every_hold(network, options, goal))
 }

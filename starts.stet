@@ -1,4 +1,4 @@
-// Where a forecast starts.
+// Where a forecast starts, and where a ranking should end.
 
 import ./dynamics { Dynamics }
 import ./networks { Network }
@@ -20,21 +20,49 @@ pub StartError is Shown {
   }
 }
 
+// The nodes that should end on or off. A pattern meets it if they're so in all of its states.
+pub data Goal { on: List<Text> = [], off: List<Text> = [] }
+
+pub type GoalError = unknown_node(Text) | both_values(Text)
+
+pub GoalError is Shown {
+  fn text(self) -> Text {
+    match self {
+      :unknown_node(name) => "the goal names {name}, which isn't a node"
+      :both_values(name) => "the goal has {name} both on and off"
+    }
+  }
+}
+
 // Returns each node's value at first, or none if it's unknown. A hold overrides the start.
 internal fn Start.values(self, network: Network, dynamics: Dynamics) -> List<Bool?>
     fails StartError {
   require dynamics.held.size == network.names.size
 
-  (names, on, off) = (Set.of(network.names), Set.of(@on), Set.of(@off))
-  if (@on + @off).first_where(name => not names.has(name)) is some(name) {
-    fail :unknown_node(name)
-  }
+  named = named_values(network, @on, @off)
+  rest: Bool? = if @rest is :off { false } else { none }
+  List<Bool?>.filled_by(named.size, node => dynamics.held[node] else named[node] else rest)
+}
 
-  if @on.first_where(name => off.has(name)) is some(name) { fail :both_values(name) }
-  List<Bool?>.filled_by(network.names.size, node => {
-    name = network.names[node]
-    if dynamics.held[node] is some(is_on) { return is_on }
-    if on.has(name) { return true }
-    if off.has(name) or @rest is :off { false } else { none }
+// Returns the value that each node should end with, or none if it may have either.
+internal fn Goal.values(self, network: Network) -> List<Bool?> fails GoalError {
+  named_values(network, @on, @off) catch e {
+    fail match e {
+      :unknown_node(name) => GoalError.unknown_node(name)
+      :both_values(name) => GoalError.both_values(name)
+    }
+  }
+}
+
+fn named_values(network: Network, on: [Text], off: [Text]) -> List<Bool?> fails StartError {
+  (names, on_names, off_names) = (Set.of(network.names), Set.of(on), Set.of(off))
+  if (on + off).first_where(name => not names.has(name)) is some(name) { fail :unknown_node(name) }
+  if on.first_where(name => off_names.has(name)) is some(name) { fail :both_values(name) }
+  network.names.map(name => if on_names.has(name) {
+    true
+  } else if off_names.has(name) {
+    false
+  } else {
+    none
   })
 }

@@ -222,3 +222,13 @@ pub fn Model.chances(self, starts: [State]) -> Map<List<State>, F64> {
     (pattern, total / F64(starts.size))
   })
 }
+
+// The chance of ending in a pattern that has this value for the node in all of its states.
+pub fn Model.chance_of(self, starts: [State], node: Size, is_on: Bool) -> F64 {
+  var total = 0.0
+  for pattern, chance in @chances(starts) {
+    if pattern.all(state => state[node] == is_on) { total += chance }
+  }
+
+  total
+}

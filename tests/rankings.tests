@@ -1,0 +1,168 @@
+import random
+import settle {
+  Goal, GoalError, Hold, HoldError, Network, Node, Options, Ranking, Shift, Start, StartError,
+  Update,
+}
+import ./examples { fading, race, toggle }
+import ./forecasts { all_off, any_model, is_about, one_at_a_time, together }
+
+const p_on = Goal { on: ["p"] }
+
+fn race_and_latch() -> Network { Network.new(race() + [Node.threshold("z", [], 0, :keep)]) }
+
+fn expect_order(ranking: Ranking, expected: [(Hold, F64, Shift)]) {
+  expect ranking.holds.map(entry => (entry.hold, entry.shift))
+    == expected.map(((hold, _, shift)) => (hold, shift))
+  for at, entry in ranking.holds { expect is_about(entry.chance, expected[at].1) }
+}
+
+test "holds are listed highest first, and ties stay in the order tried" {
+  ranking = settle.rank_every_hold(race_and_latch(), one_at_a_time, all_off, p_on)
+  expect is_about(ranking.baseline.chance, 1.0 / 3.0)
+  expect_order(ranking, [
+    (Hold.on("x"), 1.0, :raises),
+    (Hold.off("q"), 1.0, :raises),
+    (Hold.off("z"), 1.0 / 3.0, :no_difference_shown),
+    (Hold.on("z"), 1.0 / 3.0, :no_difference_shown),
+    (Hold.off("x"), 0.0, :lowers),
+    (Hold.on("q"), 0.0, :lowers),
+  ])
+
+  expect "{ranking}" == """
+    Chance of the goal with no hold added: 33.3%
+    Holding x on: exactly 100%, raises
+    Holding q off: exactly 100%, raises
+    Holding z off: 33.3%, no difference shown
+    Holding z on: 33.3%, no difference shown
+    Holding x off: exactly 0%, lowers
+    Holding q on: exactly 0%, lowers
+    """
+}
+
+test "a cycle in which the goal's node varies doesn't meet it" {
+  ranking = settle.rank_every_hold(toggle(), together, all_off, Goal { on: ["a"] })
+  expect is_about(ranking.baseline.chance, 0.0)
+  expect_order(ranking, [(Hold.off("b"), 1.0, :raises), (Hold.on("b"), 0.0, :no_difference_shown)])
+  expect is_about(
+    settle.rank_holds(toggle(), together, all_off, Goal { off: ["a"] }, []).baseline.chance,
+    0.0,
+  )
+}
+
+test "a goal that every pattern meets is certain, though the patterns aren't" {
+  goal = each(Goal { off: ["x"] }, Goal {})
+  expect is_about(
+    settle.rank_holds(race_and_latch(), one_at_a_time, all_off, goal, []).baseline.chance,
+    1.0,
+  )
+}
+
+test "chances that round to the same 0.1% are a tie, though one raises and one lowers" {
+  // p turns on if all 12 latches are, which they are in 1 start of 4,096.
+  latches = List.filled_by(12, at => Node.threshold("n{at}", [], 0, :keep))
+  names = List.filled_by(12, at => "n{at}")
+  network = Network.new(latches + [Node.threshold("p", names.map(name => (name[..], 1)), 12)])
+  holds = [Hold.off("n0"), Hold.on("n0"), Hold.on("p")]
+  expect_order(settle.rank_holds(network, together, Start { rest: :unknown }, p_on, holds), [
+    (Hold.on("p"), 1.0, :raises),
+    (Hold.off("n0"), 0.0, :lowers),
+    (Hold.on("n0"), 1.0 / 2_048.0, :raises),
+  ])
+}
+
+test "a sample shows no difference, and says that it's one" {
+  start = Start { off: ["x", "p", "q"], rest: :unknown }
+  ranking =
+    settle.rank_holds(Network.new(race() + fading(20)), one_at_a_time, start, p_on, [Hold.on("x")])
+  expect ranking.baseline.chance is :sampled(before) and before.fraction().is_near(1.0 / 3.0, 0.03)
+  expect ranking.holds[0].chance is :sampled(after) and after.fraction() > 0.99
+  expect ranking.holds[0].shift == :no_difference_shown
+
+  lines = "{ranking}".lines().map(line => Text(line))
+  expect lines.size == 4 and lines[0].ends_with(" sampled runs)")
+  expect lines[2].ends_with(" sampled runs), no difference shown")
+  expect [lines[1], lines[3]].all(
+    line => line.starts_with("- A sample of ") and line.ends_with("Patterns may be missing.")
+  )
+}
+
+test "every hold leaves out the nodes that are held or in the goal" {
+  options = Options { ..one_at_a_time, holds: [Hold.off("x")] }
+  ranking =
+    settle.rank_every_hold(race_and_latch(), options, all_off, Goal { on: ["p"], off: ["q"] })
+  expect ranking.holds.map(entry => entry.hold) == [Hold.off("z"), Hold.on("z")]
+}
+
+fn refusal(start: Start, goal: Goal, holds: [Hold]) -> Text {
+  options = Options { ..together, holds: [Hold.on("b")] }
+  "{settle.rank_holds(toggle(), options, start, goal, holds)}" catch e { "{e}" }
+}
+
+test "a bad start, goal or hold fails with an error that names the node" {
+  expect settle.rank_every_hold(toggle(), together, all_off, Goal {
+    on: ["c"],
+  }) fails GoalError.unknown_node("c")
+
+  expect refusal(all_off, Goal { off: ["c"] }, []) == "the goal names c, which isn't a node"
+  expect refusal(all_off, Goal { on: ["a"], off: ["a"] }, []) == "the goal has a both on and off"
+  expect refusal(Start { on: ["c"], rest: :off }, Goal {}, [])
+    == "the start names c, which isn't a node"
+  expect refusal(all_off, Goal {}, [Hold.on("c")]) == "can't hold c, which isn't a node"
+  expect refusal(all_off, Goal {}, [Hold.off("b")]) == "can't hold b both on and off"
+}
+
+type SmallBudget = Int where 1 <= it <= 80
+
+test "a ranking agrees with the model" (seed: Int, update: Update, budget: SmallBudget) {
+  model = any_model(seed, update)
+  var rng = random.stream(seed, 2)
+  (node, is_on) = (rng.below(min(model.held.size, 3)), rng.chance(0.5))
+  goal = if is_on { Goal { on: ["n{node}"] } } else { Goal { off: ["n{node}"] } }
+  (start, starts) = model.random_start(seed)
+  options = Options { ..model.options(), budget, seed }
+  ranking = settle.rank_every_hold(model.network(), options, start, goal)
+  expect ranking.baseline.forecast == settle.forecast(model.network(), options, start)
+  expect ranking.holds.size
+    == 2 * (model.held.count(value => value is none) - Int(model.held[node] is none))
+
+  truth = model.chance_of(starts, node, is_on)
+  if ranking.baseline.chance is :range(range) {
+    expect range.low() - 1e-12 <= truth <= range.high() + 1e-12 and range.is_narrow()
+  }
+
+  var previous = (1_001.0, 0)
+  for entry in ranking.holds {
+    held_node = model.network().names.find(entry.hold.node) else panic("it's a node")
+    var held = copy model
+    held.held[held_node] = entry.hold.is_on
+    expect entry.forecast
+      == settle.forecast(model.network(), Options { ..held.options(), budget, seed }, start)
+
+    held_truth = held.chance_of(held.random_start(seed).1, node, is_on)
+    middle = match entry.chance {
+      :range(range) => {
+        expect range.low() - 1e-12 <= held_truth <= range.high() + 1e-12 and range.is_narrow()
+        500.0 * (range.low() + range.high())
+      }
+      :sampled(share) => {
+        expect share.count == entry.forecast.patterns.sum(pattern => match pattern.chance {
+          :sampled(own) if pattern.states.all(state => state[node] == is_on) => own.count
+          else => 0
+        })
+
+        F64(1_000 * share.count) / F64(share.runs)
+      }
+    }
+
+    is_sampled = entry.chance is :sampled(_) or ranking.baseline.chance is :sampled(_)
+    expect match entry.shift {
+      :raises => not is_sampled and held_truth > truth
+      :lowers => not is_sampled and held_truth < truth
+      :no_difference_shown => is_sampled or held_truth.is_near(truth, 0.0002)
+    }
+
+    place = (middle.round(), -(2 * held_node + Int(entry.hold.is_on)))
+    expect place < previous
+    previous = place
+  }
+}
