@@ -84,6 +84,11 @@ pub fn Dynamics.turns(self, state: [Bool]) -> List<Size> {
       or (@update is :together and not result.is_empty())
   }
 
+  // One at a time, each node that would change is listed once.
+  claim if @update is :one_at_a_time {
+    result == range_list(0, state.size).filter(node => @updated_node(state, node) != state[node])
+  }
+
   var turns = List<Size>()
   for node in 0..state.size {
     if not @is_unsettled(state, node) { continue }

@@ -38,6 +38,21 @@ pub GoalError is Shown {
 internal fn Start.values(self, network: Network, dynamics: Dynamics) -> List<Bool?>
     fails StartError {
   require dynamics.held.size == network.names.size
+  claim fails == is_refused(network, @on, @off)
+  claim if succeeds {
+    result.size == network.names.size and every node, name in network.names {
+      result[node]
+        == if dynamics.held[node] is not none {
+          dynamics.held[node]
+        } else if @on.has(name) {
+          true
+        } else if @off.has(name) or @rest is :off {
+          false
+        } else {
+          none
+        }
+    }
+  }
 
   named = named_values(network, @on, @off)
   rest: Bool? = if @rest is :off { false } else { none }
@@ -46,6 +61,9 @@ internal fn Start.values(self, network: Network, dynamics: Dynamics) -> List<Boo
 
 // Returns the value that each node should end with, or none if it may have either.
 internal fn Goal.values(self, network: Network) -> List<Bool?> fails GoalError {
+  claim fails == is_refused(network, @on, @off)
+  claim if succeeds { are_named(network, @on, @off, result) }
+
   named_values(network, @on, @off) catch e {
     fail match e {
       :unknown_node(name) => GoalError.unknown_node(name)
@@ -55,6 +73,9 @@ internal fn Goal.values(self, network: Network) -> List<Bool?> fails GoalError {
 }
 
 fn named_values(network: Network, on: [Text], off: [Text]) -> List<Bool?> fails StartError {
+  claim fails == is_refused(network, on, off)
+  claim if succeeds { are_named(network, on, off, result) }
+
   (names, on_names, off_names) = (Set.of(network.names), Set.of(on), Set.of(off))
   if (on + off).first_where(name => not names.has(name)) is some(name) { fail :unknown_node(name) }
   if on.first_where(name => off_names.has(name)) is some(name) { fail :both_values(name) }
@@ -65,4 +86,16 @@ fn named_values(network: Network, on: [Text], off: [Text]) -> List<Bool?> fails 
   } else {
     none
   })
+}
+
+// One of the names isn't a node's, or has both values.
+pub spec fn is_refused(network: Network, on: [Text], off: [Text]) -> Bool {
+  (any name in on { off.has(name) or not network.names.has(name) })
+    or any name in off { not network.names.has(name) }
+}
+
+spec fn are_named(network: Network, on: [Text], off: [Text], values: [Bool?]) -> Bool {
+  values.size == network.names.size and every node, name in network.names {
+    (values[node] == true) == on.has(name) and (values[node] == false) == off.has(name)
+  }
 }
