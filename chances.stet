@@ -26,6 +26,14 @@ pub fn Share.fraction(self) -> F64 { F64(@count) / F64(@runs) }
 
 pub type Chance = range(Range) | sampled(Share)
 
+// The lower end of the range in parts, or the count of runs.
+internal fn Chance.amount(self) -> Size {
+  match self {
+    :range(range) => range.least
+    :sampled(share) => share.count
+  }
+}
+
 // The middle of the range, or the share, to the nearest thousandth.
 internal fn Chance.thousandths(self) -> Int {
   match self {

@@ -177,14 +177,18 @@ fn pattern_of(dynamics: Dynamics, finding: Finding, starts: Count) -> Pattern {
 
 // The pattern is closed, lists each state once, and has none that doesn't lead to all the others.
 // Its route leads into it, and both keep the held nodes at their values.
+pub spec fn is_way_in(dynamics: Dynamics, route: [State], states: [State]) -> Bool {
+  is_pattern(dynamics, states)
+    and states.all_distinct(state => state)
+    and dynamics.is_route(route)
+    and route.last() is some(entry)
+    and states.first() == entry
+    and (every state in route { agrees(state, dynamics.held) })
+    and every state in states { agrees(state, dynamics.held) }
+}
+
 pub spec fn is_sound(dynamics: Dynamics, pattern: Pattern) -> Bool {
-  is_pattern(dynamics, pattern.states)
-    and pattern.states.all_distinct(state => state)
-    and dynamics.is_route(pattern.route)
-    and pattern.route.last() is some(entry)
-    and pattern.states.first() == entry
-    and (every state in pattern.route { agrees(state, dynamics.held) })
-    and every state in pattern.states { agrees(state, dynamics.held) }
+  is_way_in(dynamics, pattern.route, pattern.states)
 }
 
 // No two of the patterns share a state.

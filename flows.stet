@@ -20,6 +20,8 @@ pub data Effort { passes: Size = 500, spare_updates: Size = 200_000_000 }
 
 // Returns a lower bound for each of the entries.
 pub fn lower_bounds(region: Region, endings: Endings, limit: Effort) -> List<Parts> {
+  claim result.size == endings.entries.size
+
   var flow = List<i128>.filled(region.states.size, 0), effort = limit
   flow[..region.start_count].fill(all_units / region.start_count)
 

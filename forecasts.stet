@@ -1,15 +1,18 @@
 // Forecasts where a network ends from a chosen start, and how likely each ending is.
 
+part proofs/forecasts
+
 import ./chances { Chance, Parts, Range, Share }
 import ./dynamics { Dynamics, HoldError }
 import ./endings { Endings }
-import ./exploring { Options, highest_first }
+import ./exploring { Options, highest_first, is_way_in }
 import ./flows { Effort, lower_bounds }
 import ./networks { Network }
-import ./regions { Region }
-import ./reports { Coverage, Finding, Sample, describe, value_throughout }
-import ./rules { State }
-import ./starts { Start, StartError }
+import ./reach { is_final, leads_to }
+import ./regions { Region, every_start, is_over }
+import ./reports { Coverage, Finding, Sample, are_patterns, describe, value_throughout }
+import ./rules { State, agrees }
+import ./starts { Start, StartError, is_refused }
 import ./walks
 
 // A final pattern that the start can reach.
@@ -69,6 +72,28 @@ pub fn Forecast.describe(self, pattern: Outcome) -> Text { describe(@names, patt
 
 pub fn forecast(network: Network, options: Options, start: Start) -> Forecast
     fails HoldError | StartError {
+  // It fails only for a bad hold, or a start that names no node or gives one both values.
+  claim fails
+    == ((Dynamics.new(network, options.holds, options.update) fails)
+      or is_refused(network, start.on, start.off))
+
+  claim if succeeds and Dynamics.new(network, options.holds, options.update) returns allowed {
+    start.values(network, allowed) returns values
+      and is_forecast(allowed, values, options.budget, result.patterns, result.coverage)
+  }
+
+  // A held node never changes.
+  claim if succeeds {
+    every hold in options.holds {
+      network.names.find(hold.node) is some(node) and every pattern in result.patterns {
+        (every state in pattern.route { state[node] == hold.is_on })
+          and every state in pattern.states { state[node] == hold.is_on }
+      }
+    }
+  }
+
+  claim if succeeds { result.names == network.names }
+
   dynamics = Dynamics.new(network, options.holds, options.update)
   values = start.values(network, dynamics)
   (patterns, coverage) = match Region.within(options.budget, dynamics, values) {
@@ -81,18 +106,42 @@ pub fn forecast(network: Network, options: Options, start: Start) -> Forecast
 
 // Here a finding's count is the lower bound of its chance.
 fn complete(dynamics: Dynamics, region: Region) -> (List<Outcome>, ForecastCoverage) {
+  proved require region.dynamics == dynamics and obeys_holds(dynamics, region.start)
+  claim are_sound(dynamics, region.start, result.0)
+  claim result.1 is :complete(reached)
+    and reached.states == region.states.size
+    and is_complete(dynamics, region.start, result.0, reached)
+
   endings = Endings.of(region)
   bounds = lower_bounds(region, endings, Effort {})
-  findings = List.filled_by(bounds.size, at => region.way_to(endings.entries[at], bounds[at]))
-  total = bounds.sum()
-  patterns = highest_first(findings).map(finding => {
-    range = Range.from_bounds(finding.count, rest: total - finding.count)
-    outcome_of(dynamics, finding, :range(range))
-  })
+  findings = ways_in(region, endings, bounds)
+  spec found = findings
+  ranked = highest_first(findings)
+  proof finds_patterns(region, endings, bounds, found, ranked)
+
+  total = ranked.sum(finding => finding.count)
+  patterns = outcomes_of(
+    dynamics,
+    region.start,
+    ranked,
+    ranked.map(
+      finding => Chance.range(Range.from_bounds(finding.count, rest: total - finding.count))
+    ),
+  )
+  proof misses_none(dynamics, region.start, ranked, patterns)
 
   has_wide_ranges =
     patterns.any(pattern => pattern.chance is :range(range) and not range.is_narrow())
   (patterns, :complete(Reached { states: region.states.size, has_wide_ranges }))
+}
+
+fn ways_in(region: Region, endings: Endings, bounds: [Parts]) -> List<Finding> {
+  proved require bounds.size == endings.entries.size
+  claim are_ways_in(region, endings, bounds, result)
+
+  var findings = List<Finding>()
+  for at, entry in endings.entries { findings.push(region.way_to(entry, bounds[at])) }
+  findings
 }
 
 fn sampled(
@@ -100,16 +149,110 @@ fn sampled(
   start: [Bool?],
   options: Options,
 ) -> (List<Outcome>, ForecastCoverage) {
-  (findings, sample) = walks.sample(dynamics, start, options.budget, options.seed)
-  patterns = highest_first(findings).map(finding => {
-    outcome_of(dynamics, finding, :sampled(Share { count: finding.count, runs: sample.runs }))
-  })
+  proved require obeys_holds(dynamics, start)
+  claim are_sound(dynamics, start, result.0)
+  claim result.1 is :sample(sample)
+    and sample.explored <= options.budget
+    and is_sample(result.0, sample)
 
-  (patterns, :sample(sample))
+  (findings, sample) = walks.sample(dynamics, start, options.budget, options.seed)
+  spec found = findings
+  ranked = highest_first(findings)
+  proof exploring.ignores_order(dynamics, start, found, ranked)
+  shares = ranked.map(finding => Chance.sampled(Share { count: finding.count, runs: sample.runs }))
+  (outcomes_of(dynamics, proof_only(start), ranked, shares), :sample(sample))
+}
+
+fn outcomes_of(
+  dynamics: Dynamics,
+  start: ProofOnly<List<Bool?>>,
+  findings: [Finding],
+  given: [Chance],
+) -> List<Outcome> {
+  proved require obeys_holds(dynamics, start)
+    and are_patterns(dynamics, start, findings)
+    and given.size == findings.size
+  claim are_sound(dynamics, start, result) and are_outcomes_of(dynamics, findings, result)
+  claim every at, pattern in result { pattern.chance == given[at] }
+
+  var patterns = List<Outcome>()
+  for at, finding in findings { patterns.push(outcome_of(dynamics, finding, given[at])) }
+  proof lists_each_once(dynamics, start, findings, patterns)
+  patterns
 }
 
 // The route and the states are worked out from the rules again, as they are for a report.
 fn outcome_of(dynamics: Dynamics, finding: Finding, chance: Chance) -> Outcome {
+  proved require agrees(finding.start, dynamics.held)
+    and is_final(dynamics, finding.entry(dynamics))
+  claim is_outcome_of(dynamics, finding, result) and result.chance == chance
+
   route = dynamics.route(finding.start, finding.turns)
-  Outcome { states: dynamics.reachable(route[route.size - 1]), route, chance }
+  states = dynamics.reachable(route[route.size - 1])
+  proof reach.final_has_pattern(dynamics, states[0], states)
+  Outcome { states, route, chance }
+}
+
+// The rest of this file defines the terms that the claims use.
+
+// All that's claimed of a forecast. It's a sample only if the start can reach more states than the
+// budget.
+pub spec fn is_forecast(
+  dynamics: Dynamics,
+  start: [Bool?],
+  budget: Int,
+  patterns: [Outcome],
+  coverage: ForecastCoverage,
+) -> Bool {
+  are_sound(dynamics, start, patterns) and match coverage {
+    :complete(reached) =>
+      reached.states <= budget and is_complete(dynamics, start, patterns, reached)
+    :sample(sample) =>
+      is_over(budget, dynamics, start) and sample.explored <= budget and is_sample(patterns, sample)
+  }
+}
+
+// Each is a whole final pattern with a route into it from a starting state, and no two share a
+// state.
+spec fn are_sound(dynamics: Dynamics, start: [Bool?], patterns: [Outcome]) -> Bool {
+  (every pattern in patterns {
+    is_way_in(dynamics, pattern.route, pattern.states) and agrees(pattern.route[0], start)
+  })
+    and every i, one in patterns {
+      every j, other in patterns {
+        i == j or every state in one.states { not other.states.has(state) }
+      }
+    }
+}
+
+// No pattern is missing, and each has a range. They're narrow unless the forecast says otherwise.
+spec fn is_complete(
+  dynamics: Dynamics,
+  start: [Bool?],
+  patterns: [Outcome],
+  reached: Reached,
+) -> Bool {
+  has_every_ending(dynamics, start, patterns)
+    and (every pattern in patterns { pattern.chance is :range(_) })
+    and reached.has_wide_ranges == any pattern in patterns {
+      pattern.chance is :range(range) and 10_000 * (range.most - range.least) > chances.whole
+    }
+}
+
+// Each final state that a starting state leads to is in one of the patterns.
+spec fn has_every_ending(dynamics: Dynamics, start: [Bool?], patterns: [Outcome]) -> Bool {
+  every first: State {
+    every state: State {
+      if agrees(first, start) and leads_to(dynamics, first, state) and is_final(dynamics, state) {
+        any pattern in patterns { pattern.states.has(state) }
+      }
+    }
+  }
+}
+
+// Each pattern has a share of all the runs, and with the unfinished ones they add up.
+spec fn is_sample(patterns: [Outcome], sample: Sample) -> Bool {
+  (every pattern in patterns {
+    pattern.chance is :sampled(share) and share.runs == sample.runs
+  }) and patterns.sum(pattern => pattern.chance.amount()) + sample.unfinished == sample.runs
 }

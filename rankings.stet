@@ -91,11 +91,7 @@ fn meets(pattern: Outcome, wanted: [Bool?]) -> Bool {
 fn total(forecast: Forecast, is_met: [Bool], side: Bool) -> Size {
   var sum: Size = 0
   for at, pattern in forecast.patterns {
-    if is_met[at] != side { continue }
-    sum += match pattern.chance {
-      :range(range) => range.least
-      :sampled(share) => share.count
-    }
+    if is_met[at] == side { sum += pattern.chance.amount() }
   }
 
   sum

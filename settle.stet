@@ -90,6 +90,8 @@ pub fn try_every_hold(network: Network, options: Options) -> Comparison fails Ho
 // into it. Only the held nodes are fixed, whatever `fix_forced` says.
 pub fn forecast(network: Network, options: Options, start: Start) -> Forecast
     fails HoldError | StartError {
+  claim same as forecasts.forecast  // The rules of a forecast are claimed there.
+
   forecasts.forecast(network, options, start)
 }
 

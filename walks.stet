@@ -3,12 +3,15 @@
 // A run in runs.stet avoids the states that it has been in, which would skew a forecast's shares.
 // Here those runs only look around from where a walk is, and never move it.
 
+part proofs/walks
+
 import random { Rng }
 import ./dynamics { Dynamics }
-import ./reports { Finding, Sample }
+import ./reach { is_pattern, leads_to }
+import ./reports { Finding, Sample, are_patterns }
 import ./rules { State }
 import ./runs { Arrival, Ending }
-import ./sampling { random_start, remember }
+import ./sampling { is_index, random_start, remember }
 
 // Makes walks from random starting states, within the budget. `start` has none for an unknown node.
 pub fn sample(
@@ -17,24 +20,49 @@ pub fn sample(
   budget: Size,
   seed: Int,
 ) -> (List<Finding>, Sample) {
+  proved require start.size == dynamics.rules.size
+  claim are_patterns(dynamics, start, result.0)
+  claim result.0.sum(finding => finding.count) + result.1.unfinished == result.1.runs
+  claim result.1.explored <= budget
+
   var rng = random.new(seed), sample = Sample { runs: 0, unfinished: 0, explored: 0 }
   var findings = List<Finding>(), known = Map<State, Size>(), longest: Size = 1
 
   // A walk gets half of what's left, so that one huge pattern can't hide all the others. It never
   // gets less than a finished one has needed, or the last few would drag every share down.
   while budget - sample.explored >= longest {
+    invariant findings.sum(finding => finding.count) + sample.unfinished == sample.runs
+    invariant sample.explored <= budget and longest >= 1
+    invariant are_patterns(dynamics, start, findings) and is_index(dynamics, known, findings)
+
     limit = max((budget - sample.explored).ceil_div(2), longest)
     first = random_start(start, edit rng)
     (ending, explored) = walk(dynamics, first, limit, known, edit rng)
     sample.runs += 1
     sample.explored += explored
     if ending is not :unfinished { longest = max(longest, explored) }
+    spec before = findings
+    spec was_known = known
     match take ending {
       :unfinished => sample.unfinished += 1
-      :known(pattern) => findings[pattern].count += 1
+      :known(pattern) => {
+        findings[pattern].count += 1
+        proof sampling.ignores_counts(dynamics, start, known, before, findings)
+      }
       :arrived(arrival) => {
+        spec states = arrival.states
         remember(edit known, arrival.states, findings.size)
         findings.push(Finding { start: first, turns: arrival.turns, count: 1 })
+        proof sampling.adds_pattern(
+          dynamics,
+          start,
+          was_known,
+          known,
+          before,
+          findings[before.size],
+          states,
+        )
+        prove findings == before + [findings[before.size]]
       }
     }
   }
@@ -51,15 +79,25 @@ fn walk(
   known: Map<State, Size>,
   edit rng: Rng,
 ) -> (Ending, Size) {
-  require limit >= 1
+  require limit >= 1, start.size == dynamics.rules.size
+  claim 1 <= result.1 <= limit
+  claim if result.0 is :arrived(arrival) {
+    is_pattern(dynamics, arrival.states)
+      and arrival.states.has(dynamics.end_of(start, arrival.turns))
+      and every state in arrival.states { not known.has(state) }
+  }
 
   var path = Path { states: Set.of([start]), turns: [] }, state = copy start
   var walked: Size = 1, searched: Size = 0, is_back = false
   loop {
+    invariant walked >= 1 and walked + searched <= limit
+    invariant path.goes(dynamics, start) and path.states.keys()[path.turns.size] == state
+
     if known.get(state) is some(pattern) { return (:known(pattern), walked + searched) }
     turns = dynamics.turns(state)
     if turns.is_empty() {
-      return (:arrived(path.into_arrival([state])), walked + searched)
+      proof is_steady(dynamics, state)
+      return (:arrived(path.arrival_at([state])), walked + searched)
     }
 
     // A walk that comes back on itself may be in a pattern. The searches grow with the walk, so
@@ -69,7 +107,7 @@ fn walk(
       search = runs.run(dynamics, state, room, known, edit rng)
       searched += search.explored
       if search.ending is :arrived(found) and found.turns.is_empty() {
-        return (:arrived(path.into_arrival(found.states)), walked + searched)
+        return (:arrived(path.arrival_at(found.states)), walked + searched)
       }
     }
 
@@ -77,20 +115,29 @@ fn walk(
     turn = turns[rng.below(turns.size)]
     state = dynamics.after(state, turn)
     is_back = path.states.has(state)
+    spec was = path
     path.add(turn, state)
+    proof goes_on(dynamics, start, was, path, turn, state)
     walked += 1
   }
 }
 
 // A walk without its loops. Each turn leads from one of the states to the next.
 type Path { states: Set<State>, turns: List<Size> }
+  claim @states.size == @turns.size + 1
 
 fn Path.add(edit self, turn: Size, state: State) {
+  claim @is_after(old self, turn, state)
+
   if @states.position(state) is some(at) {
-    while @turns.size > at {
-      @states.swap_remove(copy @states.key_at(@turns.size))
-      _ = @turns.pop()
+    while @states.size > at + 1 {
+      invariant at < @states.size <= (old @states).size
+        and @states.keys() == (old @states).keys()[..@states.size]
+
+      @states.swap_remove(copy @states.key_at(@states.size - 1))
     }
+
+    @turns.truncate(at)
   } else {
     @states.put(state)
     @turns.push(turn)
@@ -98,7 +145,11 @@ fn Path.add(edit self, turn: Size, state: State) {
 }
 
 // Cuts the path where it first enters the pattern that has its last state.
-fn Path.into_arrival(take self, pattern: [State]) -> Arrival {
+fn Path.arrival_at(self, pattern: [State]) -> Arrival {
+  proved require pattern.has(@states.keys()[@turns.size])
+  claim result.states == pattern and result.turns.is_prefix_of(@turns)
+  claim pattern.has(@states.keys()[result.turns.size])
+
   var entry = @turns.size
   for state in pattern {
     if @states.position(state) is some(at) { entry = min(entry, at) }

@@ -8,7 +8,12 @@ spec fn are_patterns_of(dynamics: Dynamics, findings: [Finding], patterns: [Patt
   }
 }
 
-proof fn ignores_order(dynamics: Dynamics, fixed: [Bool?], found: [Finding], ranked: [Finding]) {
+pub proof fn ignores_order(
+  dynamics: Dynamics,
+  fixed: [Bool?],
+  found: [Finding],
+  ranked: [Finding],
+) {
   require are_patterns(dynamics, fixed, found), is_permutation(ranked, found)
   claim are_patterns(dynamics, fixed, ranked)
   claim every finding in ranked { found.has(finding) }

@@ -217,3 +217,19 @@ proof fn is_inside(
     is_inside(dynamics, seen, start_count, steps, states, steps[number - start_count].from)
   }
 }
+
+// The network never leaves a region.
+pub proof fn stays_in_region(region: Region, first: State, to: State) {
+  require agrees(first, region.start), reach.leads_to(region.dynamics, first, to)
+  claim region.states.has(to)
+
+  prove every number, state in region.states {
+    every turn in 0..state.size { region.states.has(region.dynamics.updated(state, turn)) }
+  } by {
+    prove are_successors(region.dynamics, region.states, number, region.successors[number])
+  }
+
+  prove every_start(region.start).has(first)
+
+  reach.stays_inside(region.dynamics, region.states, first, to)
+}

@@ -3,7 +3,7 @@
 part of sampling
 
 // `known` has just the states of these patterns, each with its own pattern's position.
-spec fn is_index(dynamics: Dynamics, known: Map<State, Size>, findings: [Finding]) -> Bool {
+pub spec fn is_index(dynamics: Dynamics, known: Map<State, Size>, findings: [Finding]) -> Bool {
   (every state: State {
     if known.get(state) is some(at) { at < findings.size }
   })
@@ -14,7 +14,7 @@ spec fn is_index(dynamics: Dynamics, known: Map<State, Size>, findings: [Finding
     }
 }
 
-proof fn ignores_counts(
+pub proof fn ignores_counts(
   dynamics: Dynamics,
   fixed: [Bool?],
   known: Map<State, Size>,
@@ -32,7 +32,7 @@ proof fn ignores_counts(
   claim every at, finding in after { finding.entry(dynamics) == before[at].entry(dynamics) }
 }
 
-proof fn adds_pattern(
+pub proof fn adds_pattern(
   dynamics: Dynamics,
   fixed: [Bool?],
   was_known: Map<State, Size>,
@@ -42,7 +42,7 @@ proof fn adds_pattern(
   states: [State],
 ) {
   require are_patterns(dynamics, fixed, findings), is_index(dynamics, was_known, findings)
-  require is_pattern(dynamics, states), agrees(new.start, fixed), new.entry(dynamics) == states[0]
+  require is_pattern(dynamics, states), agrees(new.start, fixed), states.has(new.entry(dynamics))
   require every state in states { not was_known.has(state) }
   require every state: State {
     if states.has(state) {
@@ -55,12 +55,15 @@ proof fn adds_pattern(
   claim are_patterns(dynamics, fixed, findings + [new])
     and is_index(dynamics, known, findings + [new])
   claim every state: State {
-    if was_known.has(state) { not leads_to(dynamics, states[0], state) }
+    if was_known.has(state) { not leads_to(dynamics, new.entry(dynamics), state) }
   }
 
-  prove every state: State { leads_to(dynamics, states[0], state) == states.has(state) } by {
-    if leads_to(dynamics, states[0], state) {
-      reach.stays_inside(dynamics, states, states[0], state)
-    }
+  entry = new.entry(dynamics)
+  prove every state in states { reach.is_final(dynamics, state) } by {
+    reach.pattern_is_final(dynamics, states, state)
+  }
+
+  prove every state: State { leads_to(dynamics, entry, state) == states.has(state) } by {
+    if leads_to(dynamics, entry, state) { reach.stays_inside(dynamics, states, entry, state) }
   }
 }
