@@ -5,12 +5,15 @@
 // only delays that, so it's left out. Every division rounds down, so what has arrived is never more
 // than the true chance, wherever the work stops.
 
+part proofs/flows
+
 import graph { Graph }
 import ./chances { Parts, whole }
 import ./endings { Endings }
 import ./regions { Region }
 
 // What flows is counted far more finely than a range, since a leap multiplies its rounding.
+type Units = i128 where it >= 0
 const units_in_part: i128 = 1 << 60
 const all_units = units_in_part * whole
 
@@ -20,14 +23,19 @@ pub data Effort { passes: Size = 500, spare_updates: Size = 200_000_000 }
 
 // Returns a lower bound for each of the entries.
 pub fn lower_bounds(region: Region, endings: Endings, limit: Effort) -> List<Parts> {
-  claim result.size == endings.entries.size
+  proved require endings.are_true(region)
+  claim are_bounds(region, endings, result)
 
-  var flow = List<i128>.filled(region.states.size, 0), effort = limit
-  flow[..region.start_count].fill(all_units / region.start_count)
+  each_start = all_units / region.start_count
+  var flow = List<Units>.filled(region.states.size, 0), effort = limit
+  flow[..region.start_count].fill(each_start)
+  spec first = flow
 
   groups = undecided_groups(region, endings)
   loop_count = groups.count(group => group.size > 1)
   for group in groups {
+    invariant gains_nothing(region, first, flow) and flow.size == region.states.size
+
     if group.size == 1 {
       pass(region, group, edit flow)
     } else {
@@ -35,12 +43,38 @@ pub fn lower_bounds(region: Region, endings: Endings, limit: Effort) -> List<Par
     }
   }
 
-  var arrived = List<i128>.filled(endings.entries.size, 0)
-  for number, decided in endings.decided {
-    if decided is some(pattern) { arrived[pattern] += flow[number] }
+  arrived = tally(endings, flow)
+  bounds = arrived.map(units => Parts(units / units_in_part))
+  prove every prizes: Prizes {
+    if are_fair(region, prizes) and follow(endings, prizes) {
+      is_covered(region, endings, bounds, prizes)
+    }
+  } by {
+    covers(region, endings, each_start, first, flow, arrived, bounds, prizes)
   }
 
-  arrived.map(units => Parts(units / units_in_part))
+  bounds
+}
+
+// Adds up what's in each pattern's decided states.
+fn tally(endings: Endings, flow: [Units]) -> List<Units> {
+  proved require flow.size == endings.decided.size
+  claim is_tally(endings, flow, result)
+
+  var arrived = List<Units>.filled(endings.entries.size, 0)
+  prove every prizes: Prizes { value(arrived, won(endings, prizes)) == 0 } by {
+    empty_value(arrived, won(endings, prizes))
+  }
+
+  for number, decided in endings.decided {
+    invariant is_tally(endings, flow[..number], arrived)
+
+    spec before = arrived
+    if decided is some(pattern) { arrived[pattern] += flow[number] }
+    proof tallies(endings, flow, number, before, arrived)
+  }
+
+  arrived
 }
 
 // Returns the undecided states, in groups that each lead to all of their own members. Nothing flows
@@ -64,13 +98,18 @@ fn undecided_groups(region: Region, endings: Endings) -> List<List<u32>> {
 // Makes passes until next to nothing is left in the group, or the effort is spent. Between them,
 // the `loop_count` groups try to leave a millionth of the whole. The spare updates are only spent
 // to get down to a 30,000th, which keeps the ranges narrow.
-fn drain(region: Region, group: [u32], loop_count: Size, edit flow: [i128], edit effort: Effort) {
+fn drain(region: Region, group: [u32], loop_count: Size, edit flow: [Units], edit effort: Effort) {
+  proved require flow.size == region.states.size
+  claim gains_nothing(region, old flow, flow)
+
   aim = group.sum(number => flow[number]) / 1_000_000 / loop_count
   enough = all_units / 30_000 / loop_count
   cost = group.sum(number => region.successors[number].size)
   touched = touched_by(region, group)
   var passes = 0, next_leap = 4
   loop {
+    invariant gains_nothing(region, old flow, flow)
+
     left = group.sum(number => flow[number])
     if left <= aim { return }
     if passes >= effort.passes {
@@ -92,33 +131,143 @@ fn drain(region: Region, group: [u32], loop_count: Size, edit flow: [i128], edit
 
 // Returns the states whose flow a pass can change, each of them once.
 fn touched_by(region: Region, group: [u32]) -> List<u32> {
+  claim are_touched(region, group, result)
+
   var touched = Set.of(group)
-  for number in group { touched.extend(region.successors[number]) }
+  for done, number in group {
+    invariant every member in group { touched.has(member) }
+    invariant every member in group[..done] {
+      member < region.successors.size
+        and every next in region.successors[member] { touched.has(next) }
+    }
+
+    touched.extend(region.successors[number])
+  }
+
   touched.into_list()
 }
 
-fn pass(region: Region, group: [u32], edit flow: [i128]) {
+fn pass(region: Region, group: [u32], edit flow: [Units]) {
+  proved require flow.size == region.states.size
+  claim gains_nothing(region, old flow, flow)
+  claim every at, units in flow { units == (old flow)[at] or is_touched(region, group, at) }
+
   for number in group {
-    successors = region.successors[number]
-    share = flow[number] / successors.size
-    flow[number] = 0
-    for next in successors { flow[next] += share }
+    invariant gains_nothing(region, old flow, flow)
+    invariant every at, units in flow { units == (old flow)[at] or is_touched(region, group, at) }
+
+    pass_on(region, number, edit flow)
   }
+}
+
+fn pass_on(region: Region, number: u32, edit flow: [Units]) {
+  proved require flow.size == region.states.size
+  claim number < flow.size and gains_nothing(region, old flow, flow)
+  claim every at, units in flow {
+    units == (old flow)[at] or at == number or any next in region.successors[number] { next == at }
+  }
+
+  successors = region.successors[number]
+  share = flow[number] / successors.size
+  flow[number] = 0
+  spec emptied = (old flow).with_item_at(number, 0)
+  for done, next in successors {
+    invariant is_shared(emptied, flow, successors[..done], share)
+    invariant every at, units in flow {
+      units == emptied[at] or any other in successors { other == at }
+    }
+
+    spec before = flow[..]
+    flow[next] += share
+    proof shares_more(emptied, before, flow, successors, done, share)
+  }
+
+  proof passes_fairly(region, number, old flow, flow, share)
 }
 
 // Makes a pass, and then repeats its changes as many times as it can before some state runs dry.
 // Once the flow in a slow group has settled, each state loses the same small fraction in a pass, so
 // this does the work of very many.
-fn leap(region: Region, group: [u32], touched: [u32], edit flow: [i128]) {
+fn leap(region: Region, group: [u32], touched: [u32], edit flow: [Units]) {
+  proved require flow.size == region.states.size and are_touched(region, group, touched)
+  claim gains_nothing(region, old flow, flow)
+
   before = touched.map(number => flow[number])
   pass(region, group, edit flow)
 
-  var fewest: i128? = none
+  var fewest: Units? = none
   for at, number in touched {
     loss = before[at] - flow[number]
     if loss > 0 { fewest = min(flow[number] / loss, fewest else all_units) }
   }
 
   repeats = fewest else return
-  for at, number in touched { flow[number] += repeats * (flow[number] - before[at]) }
+  spec passed = flow[..]
+  for at, number in touched {
+    invariant every other, units in flow {
+      units
+        == if any done in touched[..at] { done == other } {
+          repeated((old flow)[other], passed[other], repeats)
+        } else {
+          passed[other]
+        }
+    }
+
+    flow[number] += repeats * (flow[number] - before[at])
+  }
+
+  proof leaps_fairly(region, old flow, passed, flow, repeats)
+}
+
+// The rest of this file defines the terms that the claims use.
+
+// A number for each state of a region, such as its true chance of some ending.
+pub spec data Prizes { of: List<Int> }
+
+// None is negative, and each state's is the average of its successors'.
+pub spec fn are_fair(region: Region, prizes: Prizes) -> Bool {
+  opaque
+  prizes.of.size == region.states.size and every number, prize in prizes.of {
+    prize >= 0
+      and total(region.successors[number], prizes.of) == region.successors[number].size * prize
+  }
+}
+
+// A decided state has the prize of its pattern's entry.
+pub spec fn follow(endings: Endings, prizes: Prizes) -> Bool {
+  prizes.of.size == endings.decided.size and every number, decided in endings.decided {
+    prizes.of[number] >= 0
+      and if decided is some(pattern) { won(endings, prizes).get(pattern) == prizes.of[number] }
+  }
+}
+
+// Each pattern's prize.
+pub spec fn won(endings: Endings, prizes: Prizes) -> [Int] {
+  endings.entries.map(entry => prizes.of.get(entry) else 0)
+}
+
+pub spec fn total(numbers: [u32], prizes: [Int]) -> Int {
+  numbers.sum(number => prizes.get(number) else 0)
+}
+
+// If each pattern were reached with the chance of its bound, the prize would be no more than the
+// average of the starting states' own.
+pub spec fn is_covered(region: Region, endings: Endings, bounds: [Parts], prizes: Prizes) -> Bool {
+  prizes.of.size == region.states.size
+    and region.start_count * value(bounds, won(endings, prizes))
+      <= whole * prizes.of[..region.start_count].sum()
+}
+
+pub spec fn are_bounds(region: Region, endings: Endings, bounds: [Parts]) -> Bool {
+  bounds.size == endings.entries.size and every prizes: Prizes {
+    if are_fair(region, prizes) and follow(endings, prizes) {
+      is_covered(region, endings, bounds, prizes)
+    }
+  }
+}
+
+// The total of each amount times its prize.
+pub spec fn value(amounts: [Int], prizes: [Int]) -> Int {
+  last = amounts.last() else return 0
+  value(amounts[..amounts.size - 1], prizes) + last * (prizes.get(amounts.size - 1) else 0)
 }

@@ -2,12 +2,13 @@
 
 part proofs/forecasts
 
-import ./chances { Chance, Parts, Range, Share }
+import ./chances { Chance, Parts, Range, Share, whole }
 import ./dynamics { Dynamics, HoldError }
 import ./endings { Endings }
 import ./exploring { Options, highest_first, is_way_in }
 import ./flows { Effort, lower_bounds }
 import ./networks { Network }
+import ./odds { Odds, are_odds, are_odds_of, bound_at, is_between }
 import ./reach { is_final, leads_to }
 import ./regions { Region, every_start, is_over }
 import ./reports { Coverage, Finding, Sample, are_patterns, describe, value_throughout }
@@ -129,6 +130,8 @@ fn complete(dynamics: Dynamics, region: Region) -> (List<Outcome>, ForecastCover
     ),
   )
   proof misses_none(dynamics, region.start, ranked, patterns)
+  proof keeps_bounds(region, endings, bounds, found, ranked, patterns)
+  proof ranges_hold(dynamics, region.start, patterns)
 
   has_wide_ranges =
     patterns.any(pattern => pattern.chance is :range(range) and not range.is_narrow())
@@ -225,7 +228,8 @@ spec fn are_sound(dynamics: Dynamics, start: [Bool?], patterns: [Outcome]) -> Bo
     }
 }
 
-// No pattern is missing, and each has a range. They're narrow unless the forecast says otherwise.
+// No pattern is missing, and each has a range with its true chance. They're narrow unless the
+// forecast says otherwise.
 spec fn is_complete(
   dynamics: Dynamics,
   start: [Bool?],
@@ -233,9 +237,12 @@ spec fn is_complete(
   reached: Reached,
 ) -> Bool {
   has_every_ending(dynamics, start, patterns)
-    and (every pattern in patterns { pattern.chance is :range(_) })
+    and are_lower_bounds(dynamics, start, patterns)
+    and (every pattern in patterns {
+      pattern.chance is :range(_) and has_true_chance(dynamics, start, pattern)
+    })
     and reached.has_wide_ranges == any pattern in patterns {
-      pattern.chance is :range(range) and 10_000 * (range.most - range.least) > chances.whole
+      pattern.chance is :range(range) and 10_000 * (range.most - range.least) > whole
     }
 }
 
@@ -248,6 +255,40 @@ spec fn has_every_ending(dynamics: Dynamics, start: [Bool?], patterns: [Outcome]
       }
     }
   }
+}
+
+spec fn has_true_chance(dynamics: Dynamics, start: [Bool?], pattern: Outcome) -> Bool {
+  opaque
+  pattern.chance is :range(range) and every odds: Odds {
+    if are_odds_of(dynamics, odds, state => pattern.states.has(state)) {
+      is_between(odds, start, range.least, range.most)
+    }
+  }
+}
+
+// For any kind of ending, the lower ends of its patterns' ranges add up to no more than its chance.
+// The same goes for its opposite.
+pub spec fn are_lower_bounds(dynamics: Dynamics, start: [Bool?], patterns: [Outcome]) -> Bool {
+  opaque
+  every odds: Odds {
+    if are_odds(dynamics, odds) {
+      is_between(
+        odds,
+        start,
+        amount_at(odds, odds.scale, patterns),
+        whole - amount_at(odds, 0, patterns),
+      )
+    }
+  }
+}
+
+// The total amount of the patterns that have this chance.
+pub spec fn amount_at(odds: Odds, level: Int, patterns: [Outcome]) -> Int {
+  patterns.sum(pattern => if pattern.states.first() is some(entry) and odds.at(entry) == level {
+    pattern.chance.amount()
+  } else {
+    0
+  })
 }
 
 // Each pattern has a share of all the runs, and with the unfinished ones they add up.

@@ -110,3 +110,103 @@ proof fn misses_none(dynamics: Dynamics, start: [Bool?], findings: [Finding], pa
     reach.stays_inside(dynamics, patterns[at].states, patterns[at].states[0], state)
   }
 }
+
+proof fn same_amounts(
+  dynamics: Dynamics,
+  odds: Odds,
+  level: Int,
+  findings: [Finding],
+  patterns: [Outcome],
+) {
+  require patterns.size == findings.size,
+    every at, pattern in patterns {
+      pattern.states.first() is some(entry)
+        and entry == findings[at].entry(dynamics)
+        and pattern.chance.amount() == findings[at].count
+    }
+
+  decreases patterns.size
+  claim amount_at(odds, level, patterns) == bound_at(odds, level, dynamics, findings)
+
+  last = patterns.size - 1
+  if last >= 0 {
+    same_amounts(dynamics, odds, level, findings[..last], patterns[..last])
+  }
+}
+
+proof fn keeps_bounds(
+  region: Region,
+  endings: Endings,
+  bounds: [Parts],
+  found: [Finding],
+  ranked: [Finding],
+  patterns: [Outcome],
+) {
+  require endings.are_true(region), flows.are_bounds(region, endings, bounds)
+  require are_ways_in(region, endings, bounds, found), is_permutation(ranked, found)
+  require are_outcomes_of(region.dynamics, ranked, patterns)
+  require every at, pattern in patterns { pattern.chance.amount() == ranked[at].count }
+  claim are_lower_bounds(region.dynamics, region.start, patterns)
+
+  dynamics = region.dynamics
+  prove every given: Odds {
+    if are_odds(dynamics, given) {
+      is_between(
+        given,
+        region.start,
+        amount_at(given, given.scale, patterns),
+        whole - amount_at(given, 0, patterns),
+      )
+    }
+  } by {
+    odds.bounds_hold(region, endings, bounds, found, given)
+    same_amounts(dynamics, given, given.scale, ranked, patterns)
+    same_amounts(dynamics, given, 0, ranked, patterns)
+    prove bound_at(given, 0, dynamics, ranked) == bound_at(given, 0, dynamics, found)
+    prove bound_at(given, given.scale, dynamics, ranked)
+      == bound_at(given, given.scale, dynamics, found)
+  }
+}
+
+proof fn singles_out(odds: Odds, patterns: [Outcome], own: Int) {
+  require odds.scale > 0, own >= 0
+  require every at, pattern in patterns {
+    pattern.states.first() is some(entry)
+      and odds.at(entry) == if at == own { odds.scale } else { 0 }
+  }
+
+  decreases patterns.size
+  claim amount_at(odds, odds.scale, patterns)
+    == if own < patterns.size { patterns[own].chance.amount() } else { 0 }
+  claim amount_at(odds, 0, patterns) + amount_at(odds, odds.scale, patterns)
+    == patterns.sum(pattern => pattern.chance.amount())
+
+  if patterns.size > 0 { singles_out(odds, patterns[..patterns.size - 1], own) }
+}
+
+proof fn ranges_hold(dynamics: Dynamics, start: [Bool?], patterns: [Outcome]) {
+  require are_sound(dynamics, start, patterns), are_lower_bounds(dynamics, start, patterns)
+  require every pattern in patterns {
+    pattern.chance is :range(range)
+      and whole - range.most == patterns.sum(other => other.chance.amount()) - range.least
+  }
+
+  claim every pattern in patterns { has_true_chance(dynamics, start, pattern) }
+
+  prove every pattern in patterns {
+    is_final(dynamics, pattern.states[0]) and pattern.states[0].size == dynamics.rules.size
+  } by {
+    reach.pattern_is_final(dynamics, pattern.states, pattern.states[0])
+  }
+
+  prove every own, pattern in patterns {
+    every odds: Odds {
+      if are_odds_of(dynamics, odds, state => pattern.states.has(state)) {
+        pattern.chance is :range(range) and is_between(odds, start, range.least, range.most)
+      }
+    }
+  } by {
+    prove every at, other in patterns { pattern.states.has(other.states[0]) == (at == own) }
+    singles_out(odds, patterns, own)
+  }
+}

@@ -1,0 +1,238 @@
+// Why no more arrives at a pattern than its true chance. Whatever fair prizes the states are given,
+// passing chance on never adds to its value.
+
+part of flows
+
+spec fn gains_nothing(region: Region, before: [Units], after: [Units]) -> Bool {
+  every prizes: Prizes {
+    if are_fair(region, prizes) { value(after, prizes.of) <= value(before, prizes.of) }
+  }
+}
+
+proof fn value_with(amounts: [Int], prizes: [Int], at: Int, amount: Int) {
+  require 0 <= at < amounts.size
+  decreases amounts.size
+  claim value(amounts.with_item_at(at, amount), prizes)
+    == value(amounts, prizes) + (amount - amounts[at]) * (prizes.get(at) else 0)
+
+  last = amounts.size - 1
+  if at < last {
+    value_with(amounts[..last], prizes, at, amount)
+    prove amounts.with_item_at(at, amount)[..last] == amounts[..last].with_item_at(at, amount)
+  } else {
+    prove amounts.with_item_at(at, amount)[..last] == amounts[..last]
+  }
+}
+
+proof fn empty_value(amounts: [Int], prizes: [Int]) {
+  require every amount in amounts { amount == 0 }
+  decreases amounts.size
+  claim value(amounts, prizes) == 0
+
+  if amounts.size > 0 { empty_value(amounts[..amounts.size - 1], prizes) }
+}
+
+// Each of the successors has had a share added.
+spec fn is_shared(before: [Units], after: [Units], successors: [u32], share: Int) -> Bool {
+  every prizes: Prizes {
+    value(after, prizes.of) == value(before, prizes.of) + share * total(successors, prizes.of)
+  }
+}
+
+proof fn shares_more(
+  first: [Units],
+  before: [Units],
+  after: [Units],
+  successors: [u32],
+  done: Int,
+  share: Int,
+) {
+  require 0 <= done < successors.size,
+    successors[done] < before.size,
+    is_shared(first, before, successors[..done], share)
+  require is_raised(before, after, successors[done], share)
+  claim is_shared(first, after, successors[..done + 1], share)
+
+  prove every prizes: Prizes {
+    value(after, prizes.of)
+      == value(first, prizes.of) + share * total(successors[..done + 1], prizes.of)
+  } by {
+    raises_value(before, after, successors[done], share, prizes.of)
+    prove total(successors[..done + 1], prizes.of)
+      == total(successors[..done], prizes.of) + (prizes.of.get(successors[done]) else 0)
+  }
+}
+
+spec fn is_raised(before: [Int], after: [Int], at: Int, more: Int) -> Bool {
+  0 <= at < before.size and after == before.with_item_at(at, before[at] + more)
+}
+
+proof fn raises_value(before: [Int], after: [Int], at: Int, more: Int, prizes: [Int]) {
+  require is_raised(before, after, at, more)
+  claim value(after, prizes) == value(before, prizes) + more * (prizes.get(at) else 0)
+
+  value_with(before, prizes, at, before[at] + more)
+}
+
+proof fn passes_fairly(region: Region, number: Int, before: [Units], after: [Units], share: Int) {
+  require before.size == region.states.size, 0 <= number < before.size
+  require share * region.successors[number].size <= before[number]
+  require is_shared(before.with_item_at(number, 0), after, region.successors[number], share)
+  claim gains_nothing(region, before, after)
+
+  successors = region.successors[number]
+  prove every prizes: Prizes {
+    if are_fair(region, prizes) { value(after, prizes.of) <= value(before, prizes.of) }
+  } by {
+    value_with(before, prizes.of, number, 0)
+    prove prizes.of.size == before.size and prizes.of[number] >= 0
+    prove total(successors, prizes.of) == successors.size * prizes.of[number]
+    prove share * total(successors, prizes.of) <= before[number] * prizes.of[number]
+  }
+}
+
+spec fn is_touched(region: Region, group: [u32], at: Int) -> Bool {
+  any number in group {
+    number == at
+      or (number < region.successors.size and any next in region.successors[number] { next == at })
+  }
+}
+
+spec fn are_touched(region: Region, group: [u32], touched: [u32]) -> Bool {
+  touched.all_distinct(number => number) and every number in group {
+    touched.has(number)
+      and number < region.successors.size
+      and every next in region.successors[number] { touched.has(next) }
+  }
+}
+
+spec fn repeated(before: Int, after: Int, repeats: Int) -> Int {
+  after + repeats * (after - before)
+}
+
+proof fn repeats_value(before: [Int], passed: [Int], after: [Int], repeats: Int, prizes: [Int]) {
+  require before.size == after.size, passed.size == after.size
+  require every at, units in after { units == repeated(before[at], passed[at], repeats) }
+  decreases after.size
+  claim value(after, prizes) == repeated(value(before, prizes), value(passed, prizes), repeats)
+
+  last = after.size - 1
+  if last >= 0 {
+    repeats_value(before[..last], passed[..last], after[..last], repeats, prizes)
+  }
+}
+
+proof fn leaps_fairly(
+  region: Region,
+  before: [Units],
+  passed: [Units],
+  after: [Units],
+  repeats: Int,
+) {
+  require before.size == after.size,
+    passed.size == after.size,
+    repeats >= 0,
+    gains_nothing(region, before, passed)
+  require every at, units in after { units == repeated(before[at], passed[at], repeats) }
+  claim gains_nothing(region, before, after)
+
+  prove every prizes: Prizes {
+    if are_fair(region, prizes) { value(after, prizes.of) <= value(before, prizes.of) }
+  } by {
+    repeats_value(before, passed, after, repeats, prizes.of)
+  }
+}
+
+spec fn is_tally(endings: Endings, flow: [Units], arrived: [Units]) -> Bool {
+  arrived.size == endings.entries.size and every prizes: Prizes {
+    if follow(endings, prizes) {
+      value(arrived, won(endings, prizes)) <= value(flow, prizes.of)
+    }
+  }
+}
+
+proof fn tallies(endings: Endings, flow: [Units], number: Int, before: [Units], after: [Units]) {
+  require flow.size == endings.decided.size,
+    0 <= number < flow.size,
+    is_tally(endings, flow[..number], before)
+  require if endings.decided[number] is some(pattern) {
+    is_raised(before, after, pattern, flow[number])
+  } else {
+    after == before
+  }
+
+  claim is_tally(endings, flow[..number + 1], after)
+
+  prove every prizes: Prizes {
+    if follow(endings, prizes) {
+      value(after, won(endings, prizes)) <= value(flow[..number + 1], prizes.of)
+    }
+  } by {
+    prove flow[..number + 1][..number] == flow[..number]
+    prove value(flow[..number + 1], prizes.of)
+      == value(flow[..number], prizes.of) + flow[number] * prizes.of[number]
+    if endings.decided[number] is some(pattern) {
+      raises_value(before, after, pattern, flow[number], won(endings, prizes))
+    }
+  }
+}
+
+proof fn first_value(first: [Int], count: Int, each: Int, prizes: [Int]) {
+  require first.size <= prizes.size, count >= 0
+  require every at, units in first {
+    units == if at < count { each } else { 0 }
+  }
+
+  decreases first.size
+  claim value(first, prizes) == each * prizes[..min(count, first.size)].sum()
+
+  last = first.size - 1
+  if last >= 0 {
+    first_value(first[..last], count, each, prizes)
+    prove prizes[..last + 1].sum() == prizes[..last].sum() + prizes[last]
+  }
+}
+
+proof fn rounds_down(bounds: [Int], arrived: [Int], prizes: [Int]) {
+  require bounds.size == arrived.size, every prize in prizes { prize >= 0 }
+  require every at, bound in bounds { bound * units_in_part <= arrived[at] }
+  decreases bounds.size
+  claim units_in_part * value(bounds, prizes) <= value(arrived, prizes)
+
+  last = bounds.size - 1
+  if last >= 0 { rounds_down(bounds[..last], arrived[..last], prizes) }
+}
+
+proof fn covers(
+  region: Region,
+  endings: Endings,
+  each_start: Int,
+  first: [Units],
+  last: [Units],
+  arrived: [Units],
+  bounds: [Parts],
+  prizes: Prizes,
+) {
+  require are_fair(region, prizes), follow(endings, prizes), first.size == region.states.size
+  require each_start * region.start_count <= all_units
+  require every at, units in first {
+    units == if at < region.start_count { each_start } else { 0 }
+  }
+
+  require gains_nothing(region, first, last),
+    is_tally(endings, last, arrived),
+    bounds.size == arrived.size
+  require every at, bound in bounds { bound * units_in_part <= arrived[at] }
+  claim is_covered(region, endings, bounds, prizes)
+
+  prove prizes.of.size == region.states.size
+
+  first_value(first, region.start_count, each_start, prizes.of)
+  rounds_down(bounds, arrived, won(endings, prizes))
+  (count, sum) = (region.start_count, prizes.of[..region.start_count].sum())
+  prove sum >= 0
+  prove units_in_part * value(bounds, won(endings, prizes)) <= each_start * sum
+  prove count * units_in_part * value(bounds, won(endings, prizes))
+    <= count * each_start * sum
+    <= all_units * sum
+}
