@@ -217,7 +217,7 @@ pub spec fn is_forecast(
 
 // Each is a whole final pattern with a route into it from a starting state, and no two share a
 // state.
-spec fn are_sound(dynamics: Dynamics, start: [Bool?], patterns: [Outcome]) -> Bool {
+pub spec fn are_sound(dynamics: Dynamics, start: [Bool?], patterns: [Outcome]) -> Bool {
   (every pattern in patterns {
     is_way_in(dynamics, pattern.route, pattern.states) and agrees(pattern.route[0], start)
   })
@@ -247,7 +247,7 @@ spec fn is_complete(
 }
 
 // Each final state that a starting state leads to is in one of the patterns.
-spec fn has_every_ending(dynamics: Dynamics, start: [Bool?], patterns: [Outcome]) -> Bool {
+pub spec fn has_every_ending(dynamics: Dynamics, start: [Bool?], patterns: [Outcome]) -> Bool {
   every first: State {
     every state: State {
       if agrees(first, start) and leads_to(dynamics, first, state) and is_final(dynamics, state) {

@@ -6,7 +6,7 @@ import ./chances { Parts, whole }
 import ./dynamics { Dynamics }
 import ./endings { Endings }
 import ./flows { Prizes, are_bounds, are_fair, follow, is_covered, total, value, won }
-import ./reach { ends_only_in, is_final }
+import ./reach { ends_only_in, is_final, leads_to }
 import ./regions { Region, are_successors, changing, every_start }
 import ./reports { Finding }
 import ./rules { State }
@@ -37,13 +37,24 @@ pub spec fn are_odds(dynamics: Dynamics, odds: Odds) -> Bool {
   }
 }
 
-// These are the true chances of ending in a final state that's wanted.
+// These are the true chances of ending in a final state that's wanted. It's certain for a state
+// that is one or can end in no other, and impossible for one that can end in none.
 pub spec fn are_odds_of(dynamics: Dynamics, odds: Odds, is_wanted: fn(State) -> Bool) -> Bool {
   are_odds(dynamics, odds) and every state: State {
-    if state.size == dynamics.rules.size and is_final(dynamics, state) {
-      odds.at(state) == if is_wanted(state) { odds.scale } else { 0 }
+    if state.size == dynamics.rules.size {
+      (if is_final(dynamics, state) {
+        odds.at(state) == if is_wanted(state) { odds.scale } else { 0 }
+      })
+        and (odds.at(state) == odds.scale
+          or any last: State { can_end_in(dynamics, state, last) and not is_wanted(last) })
+        and (odds.at(state) == 0
+          or any last: State { can_end_in(dynamics, state, last) and is_wanted(last) })
     }
   }
+}
+
+pub spec fn can_end_in(dynamics: Dynamics, state: State, last: State) -> Bool {
+  leads_to(dynamics, state, last) and is_final(dynamics, last)
 }
 
 // The average chance of the starting states is from `least` to `most` parts of the whole.

@@ -1,12 +1,20 @@
 // Ranks holds by their chance of meeting a goal.
 
+part proofs/rankings
+
 import ./chances { Chance, Range, Share, whole }
-import ./dynamics { Hold, HoldError }
+import ./dynamics { Dynamics, Hold, HoldError }
 import ./effects { with_hold }
 import ./exploring { Options }
-import ./forecasts { Forecast, Outcome }
+import ./forecasts {
+  Forecast, Outcome, amount_at, are_lower_bounds, are_sound, has_every_ending, is_forecast,
+}
 import ./networks { Network }
-import ./starts { Goal, GoalError, Start, StartError }
+import ./odds { Odds, are_odds_of, can_end_in, is_between }
+import ./reach { is_final, leads_to }
+import ./regions { every_start }
+import ./rules { State, agrees }
+import ./starts { Goal, GoalError, Start, StartError, is_refused }
 
 // A forecast, and its chance of ending in a pattern that meets the goal.
 pub data Prospect { forecast: Forecast, chance: Chance }
@@ -45,62 +53,208 @@ pub fn rank_holds(
   goal: Goal,
   holds: [Hold],
 ) -> Ranking fails HoldError | StartError | GoalError {
-  wanted = goal.values(network)
-  baseline = prospect_of(forecasts.forecast(network, options, start), wanted)
-  var ranked = List<RankedHold>()
-  for hold in holds {
-    Prospect { forecast, chance } =
-      prospect_of(forecasts.forecast(network, with_hold(options, hold), start), wanted)
-    ranked.push(RankedHold { hold, forecast, chance, shift: shift_of(baseline.chance, chance) })
+  // It fails only for a bad start, goal or hold.
+  claim fails
+    == (is_refused(network, start.on, start.off)
+      or is_refused(network, goal.on, goal.off)
+      or (Dynamics.new(network, options.holds, options.update) fails)
+      or any hold in holds {
+        Dynamics.new(network, with_hold(options, hold).holds, options.update) fails
+      })
+
+  // Each hold is listed as often as it was given, with its own forecast. `prospect` claims that its
+  // chance is right.
+  claim if succeeds {
+    result.baseline == prospect(network, options, start, goal)
+      and is_permutation(result.holds.map(entry => entry.hold), holds)
   }
 
+  claim if succeeds {
+    every entry in result.holds {
+      prospect(network, with_hold(options, entry.hold), start, goal) returns own
+        and is_entry(entry, own, result.baseline)
+    }
+  }
+
+  claim if succeeds {
+    every at in 1..result.holds.size {
+      result.holds[at - 1].chance.thousandths() >= result.holds[at].chance.thousandths()
+    }
+  }
+
+  baseline = prospect(network, options, start, goal)
+  var ranked = List<RankedHold>()
+  for hold in holds {
+    invariant every entry in ranked {
+      prospect(network, with_hold(options, entry.hold), start, goal) returns own
+        and is_entry(entry, own, baseline)
+    }
+
+    ranked.push(entry_for(hold, prospect(network, with_hold(options, hold), start, goal), baseline))
+  }
+
+  prove ranked.map(entry => entry.hold) == holds
   ranked.sort_by_int(entry => -entry.chance.thousandths())
   Ranking { baseline, holds: ranked }
 }
 
 // Returns an off hold and an on hold for each node that's neither held nor in the goal.
 pub fn every_hold(network: Network, options: Options, goal: Goal) -> List<Hold> {
+  claim every hold: Hold {
+    result.has(hold)
+      == (network.names.has(hold.node)
+        and not goal.on.has(hold.node)
+        and not goal.off.has(hold.node)
+        and every held in options.holds { held.node != hold.node })
+  }
+
   effects.every_hold(network, options)
     .filter(hold => not goal.on.has(hold.node) and not goal.off.has(hold.node))
 }
 
-fn prospect_of(take forecast: Forecast, wanted: [Bool?]) -> Prospect {
-  is_met = forecast.patterns.map(pattern => meets(pattern, wanted))
-  chance: Chance = match forecast.coverage {
-    :sample(sample) => :sampled(Share { count: total(forecast, is_met, true), runs: sample.runs })
-    :complete(_) if not is_met.has(false) => :range(Range.from_bounds(whole, rest: 0))
-    :complete(_) if not is_met.has(true) => :range(Range.from_bounds(0, rest: whole))
+fn prospect(network: Network, options: Options, start: Start, goal: Goal) -> Prospect
+    fails HoldError | StartError | GoalError {
+  claim fails
+    == (is_refused(network, start.on, start.off)
+      or is_refused(network, goal.on, goal.off)
+      or (Dynamics.new(network, options.holds, options.update) fails))
+  claim if succeeds {
+    result.forecast == forecasts.forecast(network, options, start)
+  }
 
-    // Adding up the patterns' own ranges would add up their widths too.
-    :complete(_) =>
-      :range(Range.from_bounds(total(forecast, is_met, true), rest: total(forecast, is_met, false)))
+  claim if succeeds and Dynamics.new(network, options.holds, options.update) returns allowed {
+    start.values(network, allowed) returns values
+      and goal.values(network) returns wanted
+      and is_goal_chance(allowed, values, wanted, result.forecast, result.chance)
+  }
+
+  wanted = goal.values(network)
+  forecast = forecasts.forecast(network, options, start)
+  chance = chance_of(forecast, wanted)
+  prove if Dynamics.new(network, options.holds, options.update) returns allowed {
+    start.values(network, allowed) returns values
+      and is_goal_chance(allowed, values, wanted, forecast, chance)
+  } by {
+    if Dynamics.new(network, options.holds, options.update) returns allowed
+        and start.values(network, allowed) returns values {
+      holds_goal_chance(allowed, values, options.budget, wanted, forecast, chance)
+    }
   }
 
   Prospect { forecast, chance }
 }
 
+fn chance_of(forecast: Forecast, wanted: [Bool?]) -> Chance {
+  claim follows_patterns(forecast, wanted, result)
+
+  met = forecast.patterns.sum(pattern => if meets(pattern, wanted) {
+    pattern.chance.amount()
+  } else {
+    0
+  })
+
+  if forecast.coverage is :sample(sample) {
+    return :sampled(Share { count: met, runs: sample.runs })
+  }
+
+  if forecast.patterns.all(pattern => meets(pattern, wanted)) {
+    return :range(Range.from_bounds(whole, rest: 0))
+  }
+
+  if not forecast.patterns.any(pattern => meets(pattern, wanted)) {
+    return :range(Range.from_bounds(0, rest: whole))
+  }
+
+  // Adding up the patterns' own ranges would add up their widths too.
+  total = forecast.patterns.sum(pattern => pattern.chance.amount())
+  :range(Range.from_bounds(met, rest: total - met))
+}
+
 fn meets(pattern: Outcome, wanted: [Bool?]) -> Bool {
+  claim result == is_met(pattern, wanted)
+
+  pattern.states.all(state => has_values(state, wanted))
+}
+
+fn has_values(state: State, wanted: [Bool?]) -> Bool {
+  require state.size == wanted.size
+  claim result == agrees(state, wanted)
+
   for node, value in wanted {
-    if value is not none and pattern.value_of(node) != value { return false }
+    if value == not state[node] { return false }
   }
 
   true
 }
 
-// Adds up the runs or the lower bounds of the patterns that meet the goal, or of those that don't.
-fn total(forecast: Forecast, is_met: [Bool], side: Bool) -> Size {
-  var sum: Size = 0
-  for at, pattern in forecast.patterns {
-    if is_met[at] == side { sum += pattern.chance.amount() }
-  }
+fn entry_for(hold: Hold, take own: Prospect, baseline: Prospect) -> RankedHold {
+  claim result.hold == hold and is_entry(result, old own, baseline)
 
-  sum
+  Prospect { forecast, chance } = take own
+  RankedHold { hold, forecast, chance, shift: shift_of(baseline.chance, chance) }
 }
 
 fn shift_of(baseline: Chance, chance: Chance) -> Shift {
+  claim is_shift(result, baseline, chance)
+
   match (baseline, chance) {
     (:range(before), :range(after)) if after.least > before.most => :raises
     (:range(before), :range(after)) if after.most < before.least => :lowers
     else => :no_difference_shown
   }
+}
+
+// The rest of this file defines the terms that the claims use.
+
+// A range has the true chance of ending in a pattern that meets the goal. A share has the runs that
+// did, out of all the runs.
+spec fn is_goal_chance(
+  dynamics: Dynamics,
+  start: [Bool?],
+  wanted: [Bool?],
+  forecast: Forecast,
+  chance: Chance,
+) -> Bool {
+  opaque
+  match forecast.coverage {
+    :complete(_) => chance is :range(range) and every odds: Odds {
+      if are_odds_of(dynamics, odds, state => always_agrees(dynamics, state, wanted)) {
+        is_between(odds, start, range.least, range.most)
+      }
+    }
+    :sample(sample) => chance is :sampled(share)
+      and share.runs == sample.runs
+      and share.count == amount_met(forecast.patterns, wanted)
+  }
+}
+
+spec fn always_agrees(dynamics: Dynamics, state: State, wanted: [Bool?]) -> Bool {
+  opaque
+  every other: State {
+    if leads_to(dynamics, state, other) { agrees(other, wanted) }
+  }
+}
+
+spec fn is_met(pattern: Outcome, wanted: [Bool?]) -> Bool {
+  every state in pattern.states { agrees(state, wanted) }
+}
+
+spec fn amount_met(patterns: [Outcome], wanted: [Bool?]) -> Int {
+  patterns.sum(pattern => if is_met(pattern, wanted) { pattern.chance.amount() } else { 0 })
+}
+
+spec fn is_entry(entry: RankedHold, own: Prospect, baseline: Prospect) -> Bool {
+  opaque
+  entry.forecast == own.forecast
+    and entry.chance == own.chance
+    and is_shift(entry.shift, baseline.chance, own.chance)
+}
+
+spec fn is_shift(shift: Shift, baseline: Chance, chance: Chance) -> Bool {
+  (shift is :raises) == is_above(chance, baseline)
+    and (shift is :lowers) == is_above(baseline, chance)
+}
+
+spec fn is_above(one: Chance, other: Chance) -> Bool {
+  one is :range(upper) and other is :range(lower) and upper.least > lower.most
 }

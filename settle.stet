@@ -104,11 +104,23 @@ pub fn rank_holds(
   goal: Goal,
   holds: [Hold],
 ) -> Ranking fails HoldError | StartError | GoalError {
+  claim same as rankings.rank_holds  // The rules of a ranking are claimed there.
+
   rankings.rank_holds(network, options, start, goal, holds)
 }
 
 // Ranks holding each node off and on, apart from those that are held already or are in the goal.
 pub fn rank_every_hold(network: Network, options: Options, start: Start, goal: Goal) -> Ranking
     fails HoldError | StartError | GoalError {
+  claim if succeeds {
+    result == rankings.rank_holds(
+      network,
+      options,
+      start,
+      goal,
+      rankings.every_hold(network, options, goal),
+    )
+  }
+
   rank_holds(network, options, start, goal, rankings.every_hold(network, options, goal))
 }
