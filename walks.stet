@@ -23,7 +23,8 @@ pub fn sample(
   proved require start.size == dynamics.rules.size
   claim are_patterns(dynamics, start, result.0)
   claim result.0.sum(finding => finding.count) + result.1.unfinished == result.1.runs
-  claim result.1.explored <= budget
+  claim result.1.explored <= budget and Dynamics.turns.calls.size <= 2 * result.1.explored
+  claim result.1.runs == walk.calls.size
 
   var rng = random.new(seed), sample = Sample { runs: 0, unfinished: 0, explored: 0 }
   var findings = List<Finding>(), known = Map<State, Size>(), longest: Size = 1
@@ -32,7 +33,8 @@ pub fn sample(
   // gets less than a finished one has needed, or the last few would drag every share down.
   while budget - sample.explored >= longest {
     invariant findings.sum(finding => finding.count) + sample.unfinished == sample.runs
-    invariant sample.explored <= budget and longest >= 1
+    invariant sample.explored <= budget and longest >= 1 and sample.runs == walk.calls.size
+    invariant Dynamics.turns.calls.size <= 2 * sample.explored
     invariant are_patterns(dynamics, start, findings) and is_index(dynamics, known, findings)
 
     limit = max((budget - sample.explored).ceil_div(2), longest)
@@ -80,7 +82,7 @@ fn walk(
   edit rng: Rng,
 ) -> (Ending, Size) {
   require limit >= 1, start.size == dynamics.rules.size
-  claim 1 <= result.1 <= limit
+  claim 1 <= result.1 <= limit and Dynamics.turns.calls.size <= 2 * result.1
   claim if result.0 is :arrived(arrival) {
     is_pattern(dynamics, arrival.states)
       and arrival.states.has(dynamics.end_of(start, arrival.turns))
@@ -91,6 +93,7 @@ fn walk(
   var walked: Size = 1, searched: Size = 0, is_back = false
   loop {
     invariant walked >= 1 and walked + searched <= limit
+    invariant Dynamics.turns.calls.size < walked + 2 * searched
     invariant path.goes(dynamics, start) and path.states.keys()[path.turns.size] == state
 
     if known.get(state) is some(pattern) { return (:known(pattern), walked + searched) }

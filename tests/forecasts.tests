@@ -139,6 +139,7 @@ test "a complete forecast agrees with the model" (seed: Int, update: Update, fix
     chance = chances[pattern.states.sorted()]
     expect range.low() - 1e-12 <= chance <= range.high() + 1e-12  // The model rounds too.
     expect range.high() - range.low() <= 0.0001 and range.low() <= previous
+    expect chances.size > 1 or range.low() == 1.0
     previous = range.low()
 
     route = pattern.route
