@@ -34,6 +34,7 @@ pub fn lower_bounds(region: Region, endings: Endings, limit: Effort) -> List<Par
   groups = undecided_groups(region, endings)
   loop_count = groups.count(group => group.size > 1)
   for group in groups {
+    // This is why the bounds hold, however much or little of the work gets done.
     invariant gains_nothing(region, first, flow) and flow.size == region.states.size
 
     if group.size == 1 {
@@ -62,13 +63,7 @@ fn tally(endings: Endings, flow: [Units]) -> List<Units> {
   claim is_tally(endings, flow, result)
 
   var arrived = List<Units>.filled(endings.entries.size, 0)
-  prove every prizes: Prizes { value(arrived, won(endings, prizes)) == 0 } by {
-    empty_value(arrived, won(endings, prizes))
-  }
-
   for number, decided in endings.decided {
-    invariant is_tally(endings, flow[..number], arrived)
-
     spec before = arrived
     if decided is some(pattern) { arrived[pattern] += flow[number] }
     proof tallies(endings, flow, number, before, arrived)
@@ -97,7 +92,7 @@ fn undecided_groups(region: Region, endings: Endings) -> List<List<u32>> {
 
 // Makes passes until next to nothing is left in the group, or the effort is spent. Between them,
 // the `loop_count` groups try to leave a millionth of the whole. The spare updates are only spent
-// to get down to a 30,000th, which keeps the ranges narrow.
+// to get that down to a 30,000th, which is enough to make the ranges narrow.
 fn drain(region: Region, group: [u32], loop_count: Size, edit flow: [Units], edit effort: Effort) {
   proved require flow.size == region.states.size
   claim gains_nothing(region, old flow, flow)
@@ -108,8 +103,6 @@ fn drain(region: Region, group: [u32], loop_count: Size, edit flow: [Units], edi
   touched = touched_by(region, group)
   var passes = 0, next_leap = 4
   loop {
-    invariant gains_nothing(region, old flow, flow)
-
     left = group.sum(number => flow[number])
     if left <= aim { return }
     if passes >= effort.passes {
@@ -152,12 +145,7 @@ fn pass(region: Region, group: [u32], edit flow: [Units]) {
   claim gains_nothing(region, old flow, flow)
   claim every at, units in flow { units == (old flow)[at] or is_touched(region, group, at) }
 
-  for number in group {
-    invariant gains_nothing(region, old flow, flow)
-    invariant every at, units in flow { units == (old flow)[at] or is_touched(region, group, at) }
-
-    pass_on(region, number, edit flow)
-  }
+  for number in group { pass_on(region, number, edit flow) }
 }
 
 fn pass_on(region: Region, number: u32, edit flow: [Units]) {
@@ -170,17 +158,7 @@ fn pass_on(region: Region, number: u32, edit flow: [Units]) {
   successors = region.successors[number]
   share = flow[number] / successors.size
   flow[number] = 0
-  spec emptied = (old flow).with_item_at(number, 0)
-  for done, next in successors {
-    invariant is_shared(emptied, flow, successors[..done], share)
-    invariant every at, units in flow {
-      units == emptied[at] or any other in successors { other == at }
-    }
-
-    spec before = flow[..]
-    flow[next] += share
-    proof shares_more(emptied, before, flow, successors, done, share)
-  }
+  for next in successors { flow[next] += share }
 
   proof passes_fairly(region, number, old flow, flow, share)
 }

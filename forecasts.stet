@@ -159,9 +159,7 @@ fn sampled(
     and is_sample(result.0, sample)
 
   (findings, sample) = walks.sample(dynamics, start, options.budget, options.seed)
-  spec found = findings
   ranked = highest_first(findings)
-  proof exploring.ignores_order(dynamics, start, found, ranked)
   shares = ranked.map(finding => Chance.sampled(Share { count: finding.count, runs: sample.runs }))
   (outcomes_of(dynamics, proof_only(start), ranked, shares), :sample(sample))
 }

@@ -93,12 +93,9 @@ pub proof fn bounds_hold(
     whole - bound_at(odds, 0, region.dynamics, findings),
   )
 
-  prove odds.scale > 0
-
   side_holds(region, endings, bounds, findings, odds, false)
   side_holds(region, endings, bounds, findings, odds, true)
   starts = every_start(region.start)
-  prove starts.size == region.start_count
   sum_same(starts, state => odds.side(state, false), state => odds.at(state))
   opposite_sum(odds, starts)
 }

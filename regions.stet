@@ -106,9 +106,6 @@ fn add_successors(
   for done, turn in turns {
     invariant first.is_prefix_of(seen.keys()) and numbers.size == done
     invariant are_steps(dynamics, seen.keys(), start_count, steps)
-    invariant every at, number in numbers {
-      number < seen.size and seen.keys()[number] == dynamics.updated(state, turns[at])
-    }
 
     next = dynamics.after(state, turn)
     if seen.position(next) is some(number) {
@@ -116,7 +113,6 @@ fn add_successors(
     } else {
       numbers.push(u32(seen.size))
       step = Step { from: u32(from), turn }
-      proof adds_step(dynamics, seen.keys(), start_count, steps, next, step)
       seen.put(next)
       steps.push(step)
       if seen.size > budget { return numbers }
@@ -133,8 +129,6 @@ fn starting_states(start: [Bool?]) -> List<State> {
 
   var states: List<State> = [start.map(value => value == true)]
   for node, value in start {
-    invariant states == fillings(start, node)
-
     if value is none {
       states.append(states.map(state => with_value(state, node, true)))
     }
@@ -148,11 +142,7 @@ fn set_of(states: [State]) -> Set<State> {
   claim result.keys() == states
 
   var set = Set<State>()
-  for done, state in states {
-    invariant set.keys() == states[..done]
-
-    set.put(state)
-  }
+  for state in states { set.put(state) }
 
   set
 }
@@ -165,9 +155,6 @@ pub fn Region.way_to(self, number: Size, count: Size) -> Finding {
 
   var at = number, turns = List<Size>()
   while at >= @start_count {
-    invariant at < @states.size and @states[at].size == @dynamics.rules.size
-    invariant @dynamics.end_of(@states[at], turns.reversed()) == @states[number]
-
     step = @steps[at - @start_count]
     proof takes_first_turn(@dynamics, @states[step.from], step.turn, turns.reversed())
     prove (turns + [step.turn]).reversed() == [step.turn] + turns.reversed()

@@ -33,8 +33,8 @@ pub fn sample(
   // gets less than a finished one has needed, or the last few would drag every share down.
   while budget - sample.explored >= longest {
     invariant findings.sum(finding => finding.count) + sample.unfinished == sample.runs
-    invariant sample.explored <= budget and longest >= 1 and sample.runs == walk.calls.size
-    invariant Dynamics.turns.calls.size <= 2 * sample.explored
+
+    // `known` has just the states of the patterns found so far, so none is listed twice.
     invariant are_patterns(dynamics, start, findings) and is_index(dynamics, known, findings)
 
     limit = max((budget - sample.explored).ceil_div(2), longest)
@@ -64,7 +64,6 @@ pub fn sample(
           findings[before.size],
           states,
         )
-        prove findings == before + [findings[before.size]]
       }
     }
   }

@@ -34,7 +34,6 @@ proof fn passes_back(region: Region, entries: [Size], source: Int, next: u32, ne
   claim is_possible(region, entries, source, nearest)
 
   (dynamics, state) = (region.dynamics, region.states[source])
-  prove are_successors(dynamics, region.states, source, region.successors[source])
   prove every turn in 0..state.size {
     leads_to(dynamics, state, dynamics.updated(state, turn))
   } by {
@@ -60,15 +59,6 @@ proof fn stays_decided(region: Region, endings: Endings, number: Int, to: [Bool]
   claim is_decided(region, endings.decided, to, endings.decided[number])
 
   pattern = endings.decided[number]
-  prove every other, state in region.states {
-    every turn in 0..state.size {
-      if endings.decided[other] == pattern {
-        is_decided(region, endings.decided, region.dynamics.updated(state, turn), pattern)
-      }
-    }
-  } by {
-    prove are_successors(region.dynamics, region.states, other, region.successors[other])
-  }
 
   reach.is_kept(
     region.dynamics,
@@ -96,8 +86,6 @@ proof fn ends_as_decided(
       region.states[number],
       region.states[endings.entries[pattern]],
     )
-
-  prove is_possible(region, endings.entries, number, nearest[number])
 
   entry = region.states[endings.entries[pattern]]
   prove every to: State {
@@ -128,11 +116,5 @@ proof fn are_the_endings(region: Region, endings: Endings, nearest: [u32?]) {
     }
   } by {
     stays_decided(region, endings, one, states[other])
-  }
-
-  prove every number, state in states {
-    any entry in entries { leads_to(dynamics, state, states[entry]) }
-  } by {
-    prove nearest[number] is not none and is_possible(region, entries, number, nearest[number])
   }
 }

@@ -16,20 +16,7 @@ proof fn value_with(amounts: [Int], prizes: [Int], at: Int, amount: Int) {
     == value(amounts, prizes) + (amount - amounts[at]) * (prizes.get(at) else 0)
 
   last = amounts.size - 1
-  if at < last {
-    value_with(amounts[..last], prizes, at, amount)
-    prove amounts.with_item_at(at, amount)[..last] == amounts[..last].with_item_at(at, amount)
-  } else {
-    prove amounts.with_item_at(at, amount)[..last] == amounts[..last]
-  }
-}
-
-proof fn empty_value(amounts: [Int], prizes: [Int]) {
-  require every amount in amounts { amount == 0 }
-  decreases amounts.size
-  claim value(amounts, prizes) == 0
-
-  if amounts.size > 0 { empty_value(amounts[..amounts.size - 1], prizes) }
+  if at < last { value_with(amounts[..last], prizes, at, amount) }
 }
 
 // Each of the successors has had a share added.
@@ -39,39 +26,8 @@ spec fn is_shared(before: [Units], after: [Units], successors: [u32], share: Int
   }
 }
 
-proof fn shares_more(
-  first: [Units],
-  before: [Units],
-  after: [Units],
-  successors: [u32],
-  done: Int,
-  share: Int,
-) {
-  require 0 <= done < successors.size,
-    successors[done] < before.size,
-    is_shared(first, before, successors[..done], share)
-  require is_raised(before, after, successors[done], share)
-  claim is_shared(first, after, successors[..done + 1], share)
-
-  prove every prizes: Prizes {
-    value(after, prizes.of)
-      == value(first, prizes.of) + share * total(successors[..done + 1], prizes.of)
-  } by {
-    raises_value(before, after, successors[done], share, prizes.of)
-    prove total(successors[..done + 1], prizes.of)
-      == total(successors[..done], prizes.of) + (prizes.of.get(successors[done]) else 0)
-  }
-}
-
 spec fn is_raised(before: [Int], after: [Int], at: Int, more: Int) -> Bool {
   0 <= at < before.size and after == before.with_item_at(at, before[at] + more)
-}
-
-proof fn raises_value(before: [Int], after: [Int], at: Int, more: Int, prizes: [Int]) {
-  require is_raised(before, after, at, more)
-  claim value(after, prizes) == value(before, prizes) + more * (prizes.get(at) else 0)
-
-  value_with(before, prizes, at, before[at] + more)
 }
 
 proof fn passes_fairly(region: Region, number: Int, before: [Units], after: [Units], share: Int) {
@@ -80,14 +36,10 @@ proof fn passes_fairly(region: Region, number: Int, before: [Units], after: [Uni
   require is_shared(before.with_item_at(number, 0), after, region.successors[number], share)
   claim gains_nothing(region, before, after)
 
-  successors = region.successors[number]
   prove every prizes: Prizes {
     if are_fair(region, prizes) { value(after, prizes.of) <= value(before, prizes.of) }
   } by {
     value_with(before, prizes.of, number, 0)
-    prove prizes.of.size == before.size and prizes.of[number] >= 0
-    prove total(successors, prizes.of) == successors.size * prizes.of[number]
-    prove share * total(successors, prizes.of) <= before[number] * prizes.of[number]
   }
 }
 
@@ -162,19 +114,6 @@ proof fn tallies(endings: Endings, flow: [Units], number: Int, before: [Units], 
   }
 
   claim is_tally(endings, flow[..number + 1], after)
-
-  prove every prizes: Prizes {
-    if follow(endings, prizes) {
-      value(after, won(endings, prizes)) <= value(flow[..number + 1], prizes.of)
-    }
-  } by {
-    prove flow[..number + 1][..number] == flow[..number]
-    prove value(flow[..number + 1], prizes.of)
-      == value(flow[..number], prizes.of) + flow[number] * prizes.of[number]
-    if endings.decided[number] is some(pattern) {
-      raises_value(before, after, pattern, flow[number], won(endings, prizes))
-    }
-  }
 }
 
 proof fn first_value(first: [Int], count: Int, each: Int, prizes: [Int]) {
@@ -187,10 +126,7 @@ proof fn first_value(first: [Int], count: Int, each: Int, prizes: [Int]) {
   claim value(first, prizes) == each * prizes[..min(count, first.size)].sum()
 
   last = first.size - 1
-  if last >= 0 {
-    first_value(first[..last], count, each, prizes)
-    prove prizes[..last + 1].sum() == prizes[..last].sum() + prizes[last]
-  }
+  if last >= 0 { first_value(first[..last], count, each, prizes) }
 }
 
 proof fn rounds_down(bounds: [Int], arrived: [Int], prizes: [Int]) {
@@ -225,13 +161,9 @@ proof fn covers(
   require every at, bound in bounds { bound * units_in_part <= arrived[at] }
   claim is_covered(region, endings, bounds, prizes)
 
-  prove prizes.of.size == region.states.size
-
   first_value(first, region.start_count, each_start, prizes.of)
   rounds_down(bounds, arrived, won(endings, prizes))
   (count, sum) = (region.start_count, prizes.of[..region.start_count].sum())
-  prove sum >= 0
-  prove units_in_part * value(bounds, won(endings, prizes)) <= each_start * sum
   prove count * units_in_part * value(bounds, won(endings, prizes))
     <= count * each_start * sum
     <= all_units * sum

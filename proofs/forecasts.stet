@@ -59,8 +59,6 @@ proof fn finds_patterns(
   claim are_all_found(region.dynamics, region.start, ranked)
 
   dynamics = region.dynamics
-  exploring.ignores_order(dynamics, region.start, found, ranked)
-  prove every finding in found { ranked.has(finding) }
   prove every state in region.states {
     any finding in found { leads_to(dynamics, state, finding.entry(dynamics)) }
   }
@@ -162,9 +160,6 @@ proof fn keeps_bounds(
     odds.bounds_hold(region, endings, bounds, found, given)
     same_amounts(dynamics, given, given.scale, ranked, patterns)
     same_amounts(dynamics, given, 0, ranked, patterns)
-    prove bound_at(given, 0, dynamics, ranked) == bound_at(given, 0, dynamics, found)
-    prove bound_at(given, given.scale, dynamics, ranked)
-      == bound_at(given, given.scale, dynamics, found)
   }
 }
 
@@ -206,7 +201,6 @@ proof fn ranges_hold(dynamics: Dynamics, start: [Bool?], patterns: [Outcome]) {
       }
     }
   } by {
-    prove every at, other in patterns { pattern.states.has(other.states[0]) == (at == own) }
     singles_out(odds, patterns, own)
   }
 }

@@ -83,9 +83,6 @@ proof fn keeps_chance(dynamics: Dynamics, odds: Odds, state: State, turn: Int) {
   claim odds.at(dynamics.updated(state, turn)) == odds.at(state)
 
   next = odds.at(dynamics.updated(state, turn))
-  prove every other in 0..state.size {
-    dynamics.updated(state, other) == dynamics.updated(state, turn)
-  }
 
   sum_bounds(
     range_list(0, state.size),
@@ -93,7 +90,6 @@ proof fn keeps_chance(dynamics: Dynamics, odds: Odds, state: State, turn: Int) {
     next,
     next,
   )
-  prove state.size * odds.at(state) == state.size * next
 }
 
 proof fn is_average(region: Region, odds: Odds, number: Int, is_opposite: Bool) {
@@ -120,9 +116,6 @@ proof fn is_average(region: Region, odds: Odds, number: Int, is_opposite: Bool) 
     } by {
       keeps_chance(dynamics, odds, state, turn)
     }
-
-    (prizes, own) = (prizes_of(odds, region.states, is_opposite).of, odds.side(state, is_opposite))
-    sum_bounds(numbers, next => prizes.get(next) else 0, own, own)
   }
 }
 
@@ -173,9 +166,6 @@ proof fn side_holds(
     <= whole * every_start(region.start).sum(state => odds.side(state, is_opposite))
 
   prizes = prizes_of(odds, region.states, is_opposite)
-  prove every number, state in region.states {
-    state.size == region.dynamics.rules.size and prizes.of[number] >= 0
-  }
 
   prove every number, prize in prizes.of {
     total(region.successors[number], prizes.of) == region.successors[number].size * prize
@@ -183,7 +173,6 @@ proof fn side_holds(
     is_average(region, odds, number, is_opposite)
   }
 
-  prove are_fair(region, prizes)
   prove follow(endings, prizes)
   prove is_covered(region, endings, bounds, prizes)
   value_has_bounds(region.dynamics, odds, bounds, findings, won(endings, prizes), is_opposite)

@@ -25,7 +25,6 @@ proof fn agrees_throughout(dynamics: Dynamics, pattern: Outcome, state: State, w
   claim always_agrees(dynamics, state, wanted) == is_met(pattern, wanted)
   claim is_final(dynamics, state) and state.size == dynamics.rules.size
 
-  reach.pattern_is_final(dynamics, pattern.states, state)
   prove every other: State {
     if leads_to(dynamics, state, other) { pattern.states.has(other) }
   } by {
@@ -76,11 +75,6 @@ proof fn is_settled(
   }
 
   level = if is_certain { odds.scale } else { 0 }
-  prove every first in every_start(start) {
-    every last: State {
-      if can_end_in(dynamics, first, last) { always_agrees(dynamics, last, wanted) == is_certain }
-    }
-  }
 
   sum_bounds(every_start(start), first => odds.at(first), level, level)
 }

@@ -58,19 +58,6 @@ spec fn are_steps(dynamics: Dynamics, states: [State], start_count: Int, steps: 
     }
 }
 
-proof fn adds_step(
-  dynamics: Dynamics,
-  states: [State],
-  start_count: Int,
-  steps: [Step],
-  next: State,
-  step: Step,
-) {
-  require are_steps(dynamics, states, start_count, steps), step.from < states.size
-  require step.turn < dynamics.rules.size, next == dynamics.updated(states[step.from], step.turn)
-  claim are_steps(dynamics, states + [next], start_count, steps + [step])
-}
-
 proof fn takes_first_turn(dynamics: Dynamics, start: [Bool], turn: Size, turns: [Size]) {
   require start.size == dynamics.rules.size
   decreases turns.size
@@ -79,7 +66,6 @@ proof fn takes_first_turn(dynamics: Dynamics, start: [Bool], turn: Size, turns: 
 
   if turns.size > 0 {
     takes_first_turn(dynamics, start, turn, turns[..turns.size - 1])
-    prove ([turn] + turns)[..turns.size] == [turn] + turns[..turns.size - 1]
   }
 }
 
@@ -136,19 +122,6 @@ proof fn lists_successors(
   }
 
   claim are_successors(dynamics, states, from, numbers)
-
-  prove every turn in 0..dynamics.rules.size {
-    dynamics.updated(states[from], turn) == states[from]
-      or any next in numbers { states[next] == dynamics.updated(states[from], turn) }
-  } by {
-    if dynamics.update is :together and turns.size > 0 {
-      prove states[numbers[0]] == dynamics.updated(states[from], turn)
-    } else if turns.find_where(other => other == turn) is some(at) {
-      prove states[numbers[at]] == dynamics.updated(states[from], turn)
-    } else {
-      prove dynamics.updated(states[from], turn) == states[from]
-    }
-  }
 }
 
 proof fn keeps_successors(
@@ -222,14 +195,6 @@ proof fn is_inside(
 pub proof fn stays_in_region(region: Region, first: State, to: State) {
   require agrees(first, region.start), reach.leads_to(region.dynamics, first, to)
   claim region.states.has(to)
-
-  prove every number, state in region.states {
-    every turn in 0..state.size { region.states.has(region.dynamics.updated(state, turn)) }
-  } by {
-    prove are_successors(region.dynamics, region.states, number, region.successors[number])
-  }
-
-  prove every_start(region.start).has(first)
 
   reach.stays_inside(region.dynamics, region.states, first, to)
 }

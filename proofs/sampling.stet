@@ -59,9 +59,6 @@ pub proof fn adds_pattern(
   }
 
   entry = new.entry(dynamics)
-  prove every state in states { reach.is_final(dynamics, state) } by {
-    reach.pattern_is_final(dynamics, states, state)
-  }
 
   prove every state: State { leads_to(dynamics, entry, state) == states.has(state) } by {
     if leads_to(dynamics, entry, state) { reach.stays_inside(dynamics, states, entry, state) }

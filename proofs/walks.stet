@@ -26,17 +26,10 @@ proof fn goes_on(
   require before.goes(dynamics, start), path.is_after(before, turn, state)
   require state == dynamics.updated(before.states.keys()[before.turns.size], turn)
   claim path.goes(dynamics, start)
-
-  prove every at in 0..=min(path.turns.size, before.turns.size) {
-    path.turns[..at] == before.turns[..at]
-  }
 }
 
 proof fn is_steady(dynamics: Dynamics, state: State) {
   require state.size == dynamics.rules.size
   require every node in 0..state.size { dynamics.updated_node(state, node) == state[node] }
   claim is_pattern(dynamics, [state])
-
-  reach.leads_to_itself(dynamics, state)
-  prove every turn in 0..state.size { dynamics.updated(state, turn) == state }
 }
