@@ -39,3 +39,4 @@ Rules 1, 2, 3 and 5 hold of a forecast too.
 - Every pattern meets a goal that names no nodes. An unfinished run meets no goal.
 - If every pattern of a complete forecast meets the goal, its chance is exactly 1, and if none does, exactly 0.
 - A listed hold may be on a node of the goal. A chance that's halfway between two tenths of a percent is rounded up.
+- A printed range that's at most 0.0001 wide is shown by its middle, and only a certainty as 0% or 100%. A wider one is shown by its ends, rounded outward.

@@ -1,6 +1,6 @@
 # settle
 
-A Stet package for small networks whose nodes switch each other on and off, such as models of genes, moods and ecosystems. It finds their steady states and cycles, a route into each, and which held nodes change the outcome.
+A Stet package for small networks whose nodes switch each other on and off, such as models of genes, moods and ecosystems. It finds their steady states and cycles, a route into each, and which held nodes change the outcome. From a start that you choose, it forecasts how likely each ending is, and ranks holds by a goal.
 
 Add it with `stet add PATH/TO/THIS/FOLDER models/settle`, and then:
 
@@ -70,7 +70,43 @@ Each of the `effects` has its own `report`, the positions of the baseline's patt
 
 A pattern that a sample missed is never called lost or gained, even if it is. So `lost` may be incomplete if the baseline is a sample, and `gained` if the hold's report is. A printed comparison says which reports are samples, and how many of their runs are unfinished.
 
+## Forecasting from a start
+With the network and options above, and `Start` and `Goal` imported too:
+
+```stet
+start = Start { on: ["a"], rest: :unknown }
+Console.print("{settle.forecast(network, options, start)}")
+Console.print("{settle.rank_every_hold(network, options, start, Goal { on: ["marker"] })}")
+```
+```text
+Explored every state that the start can reach (6).
+- 75.0%: steady with a, marker on
+- 25.0%: steady with b on
+Chance of the goal with no hold added: 75.0%
+Holding a on: exactly 100%, raises
+Holding b off: exactly 100%, raises
+Holding a off: exactly 0%, lowers
+Holding b on: exactly 0%, lowers
+```
+
+A `Start` names the nodes that are `on` or `off` at first, and says whether the `rest` are `:off` or `:unknown`. Each way to fill in the unknown ones is a starting state, and all are equally likely. A hold overrides the start. No other node is fixed, whatever `fix_forced` says. One at a time, each step updates a node picked evenly at random.
+
+`forecast(network, options, start)` returns a `Forecast`. It fails with a `HoldError`, or with a `StartError` if the start names no node or gives one both values. Its `patterns` come likeliest first, and each has its `states`, a `route` from a starting state, and a `chance`. Here the budget counts the different states that the start can reach, however many nodes there are. The `coverage` says whether they fit:
+
+- **`:complete`.** Every pattern that can be reached is there, however unlikely. A chance is a `:range`, whose `low()` and `high()` have the true chance between them. It's at most 0.0001 wide, unless the coverage says `has_wide_ranges`. If there's only one pattern, its chance is exactly 1.
+- **`:sample`.** A fresh budget was spent on runs from random starting states, with those same random updates, so patterns may be missing. A chance is `:sampled`: the `count` of runs that ended there, out of all `runs`. That includes the `unfinished` ones, which ran out of budget while they wandered, or in a pattern too large to list. If many are unfinished, raise the budget or leave fewer nodes unknown.
+
+**The limit on narrowing the ranges.** Where the network can go round in loops while its ending is still open, the ranges narrow with each pass over the looping states. Each group of states that all lead to each other gets 500 passes. Beyond those, a forecast may follow 200 million more updates in all. Then it stops with the ranges that it has, and sets `has_wide_ranges`. Rounding can leave them wide too, if the network wanders for more than about 10^20 updates.
+
+In our trials, 16,384 looping states that wander for 100,000 updates got narrow ranges in 0.2 seconds. At the default budget, reaching the limit took 2 to 7 seconds. A forecast of 4 million states took 30 seconds and 1 GB.
+
+## Ranking holds by a goal
+A `Goal` names the nodes that should end `on` or `off`, and a pattern meets it if they're so in all of its states. `rank_holds(network, options, start, goal, holds)` forecasts a `baseline`, and then with each hold added by itself, each with the whole budget. `rank_every_hold(network, options, start, goal)` tries each node that's neither held nor in the goal, off and then on. They fail as `forecast` does, or with a `GoalError`.
+
+The baseline and each of the `holds` has its `forecast`, and its `chance` of meeting the goal. Holds are listed highest first, by the middle of the range or by the share, to the nearest 0.1%. Ties stay in the order tried. A hold's `shift` is `:raises` or `:lowers` if its range lies wholly above or below the baseline's. Otherwise, and always if either is a sample, it's `:no_difference_shown`.
+
 ## What's proved
+### Exploring and comparing
 These hold whenever `explore`, `try_holds` or `try_every_hold` returns, for a network of any size. The main claims are in exploring.stet and effects.stet, and the functions that you import are proved to give the same answers. A starting state is one in which the report's `fixed` nodes have their values, so by default the counts leave out every other state.
 
 Of every report:
@@ -95,8 +131,36 @@ Of a comparison, in which two patterns are the same if they have the same states
 
 The three functions fail only for a hold that names no node or contradicts another. A `Network` that's built has the rules and inputs that you gave `Node.threshold` and `Node.truth_table`, and "allowed" refers to those rules.
 
+### Forecasting and ranking
+These hold whenever `forecast`, `rank_holds` or `rank_every_hold` returns. The main claims are in forecasts.stet and rankings.stet.
+
+Of every forecast:
+- No allowed update leads out of a listed pattern, and each of its states leads to all the others. No state is listed twice, in one pattern or in two.
+- A held node has its held value in every state of every pattern and route.
+- A route begins at a starting state, takes only allowed updates, and ends in its pattern. So the start can reach every pattern that's listed.
+- It's a sample only if the start can reach more states than the budget.
+
+Of a complete forecast:
+- It has every final pattern that a starting state can reach.
+- Each pattern has a range, and its true chance lies in it. `has_wide_ranges` is set just if a range is wider than 0.0001.
+
+Of a sample:
+- It has no ranges. Each share is out of all the runs, and the counts add up with the unfinished runs to that number.
+- Its runs work out a state's updates at most twice as many times as the budget.
+
+Of a ranking:
+- Each hold that's tried is listed, with the forecast that adding it to your options gives. `rank_every_hold` tries both values of each node that's neither held nor in the goal, and no other hold.
+- The true chance of meeting the goal lies in each range. A share counts the runs of just the patterns that meet it, out of all the runs.
+- A hold raises or lowers the chance just if both have ranges, and its own lies wholly above or below the baseline's.
+
+`forecast` and `rank_holds` fail only for a bad hold, start or goal.
+
+The prover has no probabilities, so odds.stet says what a true chance is by the laws that it obeys: a state's chance is the average of those after each node's turn, and is settled once its ending is. The ranges are proved to hold for any chances that obey them.
+
 ## What's checked on every call
 A complete report's patterns are proposed by Stet's graph library, whose search isn't proved. fates.stet checks them against the rules, and panics if one is missing, repeated or not final. So for a complete report, what's said above about finding the right patterns and their counts rests on that check. The check is proved to let no wrong answer through. That the search always passes it is only tested.
+
+The same goes for a complete forecast, whose patterns endings.stet checks. That they're final, that none is missing and that their ranges are true all rest on that check.
 
 ## What's only tested
 - That a call returns at all, without a panic.
@@ -104,5 +168,10 @@ A complete report's patterns are proposed by Stet's graph library, whose search 
 - That every node which is forced gets fixed, and only if `fix_forced` is on.
 - Where a route starts, and that a complete report's is a shortest one. The order of patterns and of a cycle's states.
 - `Node.tabulate`, which networks are refused, a report's `names`, the helpers that read a report, and the text of reports, comparisons and errors.
+- That a forecast's ranges get narrow within the limit, and that a lone pattern's chance is exactly 1. The claims would let every range be from 0 to 1, so long as the forecast said that they were wide.
+- That a forecast is complete only if its states fit the budget, the number of states that it gives, and that its routes are shortest ones.
+- That a sampled forecast finds any pattern, draws its starts and updates evenly, and counts each run for the pattern that it ended in.
+- The order of a forecast's patterns. The rounding by which holds are ranked, and the order of ties.
+- `low()`, `high()` and `fraction()`, which node an error names, and the text of forecasts and rankings.
 
-The tests compare the package with a plain model on random networks of up to 11 nodes, with figures worked out by hand for samples and for patterns of up to 65,536 states, and with published results for the cell cycles of yeast and mammals.
+The tests compare the package with a plain model on random networks of up to 11 nodes, with figures worked out by hand for samples and for patterns of up to 65,536 states, and with published results for the cell cycles of yeast and mammals. Forecasts and rankings are compared with the model's chances on random networks of up to 6 nodes, and with chances worked out by hand for networks of up to 2,000.
