@@ -1,7 +1,7 @@
 # Notes
 
 ## Open questions about the spec
-None.
+1. Should a margin mark a hold whose difference isn't certain? The margin's ticket says to go by the figures. But a sample's figure, or the middle of a wide range, can be a margin away when the true chances are equal, and rule 10 forbids a mark there. The ticket doesn't name that rule, so it's kept: with a margin too, a hold has no difference shown if either chance is sampled, or if the two ranges overlap. Where both ranges are narrow, the figures alone decide.
 
 ## Rules that must always hold
 1. A final pattern is closed: no allowed update leads out of it.
@@ -14,6 +14,8 @@ None.
 8. The true chance lies in every range that's given, and a sample gives no range.
 9. A complete forecast lists exactly the final patterns that its start can reach.
 10. A hold is said to raise or lower a chance only if its range lies wholly above or below the range with no hold added.
+11. With a margin, a hold whose figure is less than the margin from the figure with no hold added is never said to raise or lower the chance. A figure is what holds are ranked by, to the nearest 0.1%.
+12. A margin changes no forecast, no chance and no hold's place in the order.
 
 Rules 1, 2, 3 and 5 hold of a forecast too.
 
@@ -40,3 +42,6 @@ Rules 1, 2, 3 and 5 hold of a forecast too.
 - If every pattern of a complete forecast meets the goal, its chance is exactly 1, and if none does, exactly 0.
 - A listed hold may be on a node of the goal. A chance that's halfway between two tenths of a percent is rounded up.
 - A printed range that's at most 0.0001 wide is shown by its middle, and only a certainty as 0% or 100%. A wider one is shown by its ends, rounded outward.
+- With a margin, a hold raises or lowers the chance if its figure is at least the margin above or below, and rule 10 allows it. The printed ranking then ends with a line that gives the margin.
+- A margin is a whole number of percentage points from 1 to 100. Any other is a caller's mistake, and panics. `Margin.of(n)` checks one that comes from outside.
+- A chance that prints as "under 0.1%" has a figure of 0.0%, and one that prints as "over 99.9%" has 100.0%.
