@@ -27,18 +27,33 @@ pub data RankedHold { hold: Hold, forecast: Forecast, chance: Chance, shift: Shi
 // The `baseline` has no hold added. The holds with the highest chance come first.
 pub data Ranking { baseline: Prospect, holds: List<RankedHold> }
 
-// A summary, with a line for each hold. Each forecast that's a sample or has wide ranges says so.
 pub Ranking is Shown {
-  fn text(self) -> Text {
-    var lines: List<Text> = ["Chance of the goal with no hold added: {@baseline.chance}"]
-    add_warning(edit lines, @baseline.forecast)
-    for entry in @holds {
-      lines.push("Holding {entry.hold}: {entry.chance}, {entry.shift.name.replace("_", " ")}")
-      add_warning(edit lines, entry.forecast)
-    }
+  fn text(self) -> Text { summary(@baseline, @holds) }
+}
 
-    lines.join("\n")
+// The smallest difference that matters, in percentage points.
+pub type Margin = Int where 1 <= it <= 100
+
+// This isn't a field of Ranking, since a new one would break callers who take a Ranking apart.
+pub data RankingWithMargin { baseline: Prospect, holds: List<RankedHold>, margin: Margin }
+
+pub RankingWithMargin is Shown {
+  fn text(self) -> Text {
+    points = @margin.with_noun("percentage point", "percentage points")
+    "{summary(@baseline, @holds)}\nMargin: {points}."
   }
+}
+
+// Has a line for each hold. Each forecast that's a sample or has wide ranges says so.
+fn summary(baseline: Prospect, holds: [RankedHold]) -> Text {
+  var lines: List<Text> = ["Chance of the goal with no hold added: {baseline.chance}"]
+  add_warning(edit lines, baseline.forecast)
+  for entry in holds {
+    lines.push("Holding {entry.hold}: {entry.chance}, {entry.shift.name.replace("_", " ")}")
+    add_warning(edit lines, entry.forecast)
+  }
+
+  lines.join("\n")
 }
 
 fn add_warning(edit lines: List<Text>, forecast: Forecast) {
@@ -96,6 +111,17 @@ pub fn rank_holds(
   prove ranked.map(entry => entry.hold) == holds
   ranked.sort_by_int(entry => -entry.chance.thousandths())
   Ranking { baseline, holds: ranked }
+}
+
+// Returns the same ranking, in which a hold raises or lowers the chance only if its figure is at
+// least the margin from the baseline's. A sample or an overlapping range still shows no difference.
+pub fn Ranking.with_margin(take self, margin: Margin) -> RankingWithMargin {
+  var ranking = RankingWithMargin { baseline: take @baseline, holds: take @holds, margin }
+  for edit entry in ranking.holds {
+    entry.shift = shift_by_margin(ranking.baseline.chance, entry.chance, margin)
+  }
+
+  ranking
 }
 
 // Returns an off hold and an on hold for each node that's neither held nor in the goal.
@@ -202,6 +228,11 @@ fn shift_of(baseline: Chance, chance: Chance) -> Shift {
     (:range(before), :range(after)) if after.most < before.least => :lowers
     else => :no_difference_shown
   }
+}
+
+fn shift_by_margin(baseline: Chance, chance: Chance, margin: Margin) -> Shift {
+  gap = (chance.thousandths() - baseline.thousandths()).abs()
+  if gap >= 10 * margin { shift_of(baseline, chance) } else { :no_difference_shown }
 }
 
 // The rest of this file defines the terms that the claims use.

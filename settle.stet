@@ -56,6 +56,8 @@ pub type Ranking = rankings.Ranking
 pub type Prospect = rankings.Prospect
 pub type RankedHold = rankings.RankedHold
 pub type Shift = rankings.Shift
+pub type Margin = rankings.Margin
+pub type RankingWithMargin = rankings.RankingWithMargin
 
 // Returns the patterns that the network can never leave, each with a route into it and a count of
 // the starting states that end there.

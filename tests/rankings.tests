@@ -6,9 +6,9 @@ import settle {
 import ./examples { fading, race, toggle }
 import ./forecasts { all_off, any_model, is_about, one_at_a_time, together }
 
-const p_on = Goal { on: ["p"] }
+pub const p_on = Goal { on: ["p"] }
 
-fn race_and_latch() -> Network { Network.new(race() + [Node.threshold("z", [], 0, :keep)]) }
+pub fn race_and_latch() -> Network { Network.new(race() + [Node.threshold("z", [], 0, :keep)]) }
 
 fn expect_order(ranking: Ranking, expected: [(Hold, F64, Shift)]) {
   expect ranking.holds.map(entry => (entry.hold, entry.shift))

@@ -1,0 +1,112 @@
+// Rankings that are given a margin.
+
+import settle { Goal, Hold, Margin, Network, Node, RankedHold, Ranking, Shift, Start }
+import ./examples { fading, race, toggle }
+import ./forecasts { all_off, is_about, one_at_a_time }
+import ./rankings { p_on, race_and_latch }
+
+// Writes each hold and its shift, as in "x on raises, z off -".
+fn marks(holds: [RankedHold]) -> Text {
+  holds
+    .map(entry => match entry.shift {
+      :no_difference_shown => "{entry.hold} -"
+      else => "{entry.hold} {entry.shift.name}"
+    })
+    .join(", ")
+}
+
+test "a wider margin marks fewer holds, in the same order" {
+  ranking = settle.rank_every_hold(race_and_latch(), one_at_a_time, all_off, p_on)
+  expect marks(ranking.with_margin(33).holds)
+    == "x on raises, q off raises, z off -, z on -, x off lowers, q on lowers"
+  expect marks(ranking.with_margin(each(34, 66)).holds)
+    == "x on raises, q off raises, z off -, z on -, x off -, q on -"
+  expect marks(ranking.with_margin(67).holds) == "x on -, q off -, z off -, z on -, x off -, q on -"
+}
+
+// The chance is 75% with no hold added, 100% with b off and 0% with b on.
+fn toggle_ranking() -> Ranking {
+  start = Start { on: ["a"], rest: :unknown }
+  settle.rank_every_hold(toggle(), one_at_a_time, start, Goal { on: ["a"] })
+}
+
+test "a difference of exactly the margin counts" {
+  ranking = toggle_ranking()
+  expect marks(ranking.with_margin(25).holds) == "b off raises, b on lowers"
+  expect marks(ranking.with_margin(each(26, 75)).holds) == "b off -, b on lowers"
+  expect marks(ranking.with_margin(76).holds) == "b off -, b on -"
+}
+
+test "the text ends with the margin, if there is one" {
+  expect "{toggle_ranking().with_margin(26)}" == """
+    Chance of the goal with no hold added: 75.0%
+    Holding b off: exactly 100%, no difference shown
+    Holding b on: exactly 0%, lowers
+    Margin: 26 percentage points.
+    """
+  expect "{toggle_ranking()}" == """
+    Chance of the goal with no hold added: 75.0%
+    Holding b off: exactly 100%, raises
+    Holding b on: exactly 0%, lowers
+    """
+}
+
+// Each stage turns on after the one before it, unless stop turns on first. The goal is the last
+// stage, whose chance is 2^-size.
+fn relay_ranking(size: Size, holds: [Hold]) -> Ranking {
+  stages = List.filled_by(size, at => {
+    own = "r{at + 1}"
+    if at == 0 {
+      return Node.tabulate(own, [own, "stop"], on => on[0] or not on[1])
+    }
+
+    Node.tabulate(own, [own, "r{at}", "stop"], on => on[0] or (on[1] and not on[2]))
+  })
+
+  network = Network.new([Node.truth_table("stop", [], [true])] + stages)
+  settle.rank_holds(network, one_at_a_time, all_off, Goal { on: ["r{size}"] }, holds)
+}
+
+test "a margin of 1 leaves out differences of under a point" {
+  ranking = relay_ranking(7, [Hold.on("stop"), Hold.on("r1"), Hold.on("r2")])
+  expect "{ranking}" == """
+    Chance of the goal with no hold added: 0.8%
+    Holding r2 on: 3.1%, raises
+    Holding r1 on: 1.6%, raises
+    Holding stop on: exactly 0%, lowers
+    """
+  expect "{ranking.with_margin(1)}" == """
+    Chance of the goal with no hold added: 0.8%
+    Holding r2 on: 3.1%, raises
+    Holding r1 on: 1.6%, no difference shown
+    Holding stop on: exactly 0%, no difference shown
+    Margin: 1 percentage point.
+    """
+}
+
+test "a margin goes by the rounded figures" {
+  ranking = relay_ranking(12, [Hold.off("stop"), Hold.on("r11")])
+  expect is_about(ranking.baseline.chance, 1.0 / 4_096.0)
+  expect marks(ranking.with_margin(100).holds) == "stop off raises, r11 on -"
+  expect marks(ranking.with_margin(50).holds) == "stop off raises, r11 on raises"
+}
+
+test "a margin from outside is checked" {
+  expect Margin.of(each(0, -1, 101)) is none
+  expect Margin.of(1) == 1 and Margin.of(100) == 100
+}
+
+test "a sample shows no difference, however far apart the figures are" {
+  network = Network.new(race() + fading(20))
+  start = Start { off: ["x", "p", "q"], rest: :unknown }
+  ranking = settle.rank_holds(network, one_at_a_time, start, p_on, [Hold.on("x"), Hold.on("q")])
+  expect ranking.baseline.chance is :sampled(before) and before.fraction().is_near(1.0 / 3.0, 0.03)
+  expect ranking.holds[0].chance is :sampled(after) and after.fraction() > 0.99
+  expect marks(ranking.with_margin(5).holds) == "x on -, q on -"
+  expect "{ranking.with_margin(5)}" == "{ranking}\nMargin: 5 percentage points."
+}
+
+test "a caller can still take a ranking apart by its two fields" {
+  Ranking { baseline, holds } = toggle_ranking()
+  expect is_about(baseline.chance, 0.75) and marks(holds) == "b off raises, b on lowers"
+}
