@@ -111,7 +111,7 @@ test "a bad start, goal or hold fails with an error that names the node" {
   expect refusal(all_off, Goal {}, [Hold.off("b")]) == "can't hold b both on and off"
 }
 
-type SmallBudget = Int where 1 <= it <= 80
+pub type SmallBudget = Int where 1 <= it <= 80
 
 test "a ranking agrees with the model" (seed: Int, update: Update, budget: SmallBudget) {
   model = any_model(seed, update)
