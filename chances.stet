@@ -36,6 +36,15 @@ internal fn Chance.amount(self) -> Size {
 
 // The middle of the range, or the share, to the nearest thousandth.
 internal fn Chance.thousandths(self) -> Int {
+  // It's within half a thousandth, and a half is rounded up.
+  claim if self is :range(range) {
+    (2 * result - 1) * whole <= 1_000 * (range.least + range.most) < (2 * result + 1) * whole
+  }
+
+  claim if self is :sampled(share) {
+    (2 * result - 1) * share.runs <= 2_000 * share.count < (2 * result + 1) * share.runs
+  }
+
   match self {
     :range(range) => (500 * (range.least + range.most) + whole / 2) / whole
     :sampled(share) => Int((2_000 * i128(share.count) + share.runs) / (2 * share.runs))

@@ -116,6 +116,19 @@ pub fn rank_holds(
 // Returns the same ranking, in which a hold raises or lowers the chance only if its figure is at
 // least the margin from the baseline's. A sample or an overlapping range still shows no difference.
 pub fn Ranking.with_margin(take self, margin: Margin) -> RankingWithMargin {
+  spec before = old self
+
+  // Nothing changes but the shifts.
+  claim result.baseline == before.baseline and result.margin == margin
+  claim result.holds.size == before.holds.size
+  claim every at, entry in result.holds {
+    entry == RankedHold { ..before.holds[at], shift: entry.shift }
+  }
+
+  claim every entry in result.holds {
+    is_shift_by_margin(entry.shift, result.baseline.chance, entry.chance, margin)
+  }
+
   var ranking = RankingWithMargin { baseline: take @baseline, holds: take @holds, margin }
   for edit entry in ranking.holds {
     entry.shift = shift_by_margin(ranking.baseline.chance, entry.chance, margin)
@@ -231,6 +244,23 @@ fn shift_of(baseline: Chance, chance: Chance) -> Shift {
 }
 
 fn shift_by_margin(baseline: Chance, chance: Chance, margin: Margin) -> Shift {
+  claim is_shift_by_margin(result, baseline, chance, margin)
+
+  // Nobody is sent to try a hold for a difference that's too small, or that may not be there.
+  claim if result is not :no_difference_shown {
+    (chance.thousandths() - baseline.thousandths()).abs() >= 10 * margin
+      and is_shift(result, baseline, chance)
+  }
+
+  // Where both ranges are narrow, the figures alone decide.
+  claim if baseline is :range(one)
+      and one.is_narrow()
+      and chance is :range(other)
+      and other.is_narrow() {
+    (result is :raises) == is_margin_above(chance, baseline, margin)
+      and (result is :lowers) == is_margin_above(baseline, chance, margin)
+  }
+
   gap = (chance.thousandths() - baseline.thousandths()).abs()
   if gap >= 10 * margin { shift_of(baseline, chance) } else { :no_difference_shown }
 }
@@ -288,4 +318,14 @@ spec fn is_shift(shift: Shift, baseline: Chance, chance: Chance) -> Bool {
 
 spec fn is_above(one: Chance, other: Chance) -> Bool {
   one is :range(upper) and other is :range(lower) and upper.least > lower.most
+}
+
+spec fn is_shift_by_margin(shift: Shift, baseline: Chance, chance: Chance, margin: Int) -> Bool {
+  (shift is :raises) == (is_margin_above(chance, baseline, margin) and is_above(chance, baseline))
+    and (shift is :lowers)
+      == (is_margin_above(baseline, chance, margin) and is_above(baseline, chance))
+}
+
+spec fn is_margin_above(one: Chance, other: Chance, margin: Int) -> Bool {
+  one.thousandths() >= other.thousandths() + 10 * margin
 }
