@@ -105,6 +105,28 @@ A `Goal` names the nodes that should end `on` or `off`, and a pattern meets it i
 
 The baseline and each of the `holds` has its `forecast`, and its `chance` of meeting the goal. Holds are listed highest first, by the middle of the range or by the share, to the nearest 0.1%. Ties stay in the order tried. A hold's `shift` is `:raises` or `:lowers` if its range lies wholly above or below the baseline's. Otherwise, and always if either is a sample, it's `:no_difference_shown`.
 
+### Giving a margin
+To mark only the differences that are worth an experiment, call `with_margin` on the ranking from either function. With the start above:
+
+```stet
+ranking = settle.rank_every_hold(network, options, start, Goal { on: ["marker"] })
+Console.print("{ranking.with_margin(30)}")
+```
+```text
+Chance of the goal with no hold added: 75.0%
+Holding a on: exactly 100%, no difference shown
+Holding b off: exactly 100%, no difference shown
+Holding a off: exactly 0%, lowers
+Holding b on: exactly 0%, lowers
+Margin: 30 percentage points.
+```
+
+A `Margin` is a whole number of percentage points, from 1 to 100. Any other number panics, so check one from outside with `Margin.of(n)`, which returns none for it.
+
+You get a `RankingWithMargin`, which has the `margin`, and the same `baseline` and `holds` apart from their shifts. A hold raises or lowers the chance if its figure, the one that it's ranked by, is at least the margin above or below the baseline's. But a margin never adds a mark: if either chance is a sample, or two wide ranges overlap, there's no difference shown however far apart the figures are.
+
+Nothing is forecast again, since the ranking's forecasts move to the result. To keep the ranking and try another margin, write `(copy ranking).with_margin(5)`, which takes as much memory again.
+
 ## What's proved
 ### Exploring and comparing
 These hold whenever `explore`, `try_holds` or `try_every_hold` returns, for a network of any size. The main claims are in exploring.stet and effects.stet, and the functions that you import are proved to give the same answers. A starting state is one in which the report's `fixed` nodes have their values, so by default the counts leave out every other state.
@@ -151,7 +173,10 @@ Of a sample:
 Of a ranking:
 - Each hold that's tried is listed, with the forecast that adding it to your options gives. `rank_every_hold` tries both values of each node that's neither held nor in the goal, and no other hold.
 - The true chance of meeting the goal lies in each range. A share counts the runs of just the patterns that meet it, out of all the runs.
-- A hold raises or lowers the chance just if both have ranges, and its own lies wholly above or below the baseline's.
+- A hold's figure is the middle of its range, or its share, to the nearest 0.1%. None is listed after a lower one.
+- With no margin, a hold raises or lowers the chance just if both have ranges, and its own lies wholly above or below the baseline's.
+- With a margin, it does just if that's so and its figure is also at least the margin above or below the baseline's. Where both ranges are at most 0.0001 wide, the figures alone decide.
+- A margin changes no forecast, no chance and no hold's place in the order.
 
 `forecast` and `rank_holds` fail only for a bad hold, start or goal.
 
@@ -171,7 +196,7 @@ The same goes for a complete forecast, whose patterns endings.stet checks. That 
 - That a forecast's ranges get narrow within the limit, and that a lone pattern's chance is exactly 1. The claims would let every range be from 0 to 1, so long as the forecast said that they were wide.
 - That a forecast is complete only if its states fit the budget, the number of states that it gives, and that its routes are shortest ones.
 - That a sampled forecast finds any pattern, draws its starts and updates evenly, and counts each run for the pattern that it ended in.
-- The order of a forecast's patterns. The rounding by which holds are ranked, and the order of ties.
-- `low()`, `high()` and `fraction()`, which node an error names, and the text of forecasts and rankings.
+- The order of a forecast's patterns, and of holds that tie.
+- `low()`, `high()` and `fraction()`, which node an error names, which margins are refused, and the text of forecasts and rankings.
 
 The tests compare the package with a plain model on random networks of up to 11 nodes, with figures worked out by hand for samples and for patterns of up to 65,536 states, and with published results for the cell cycles of yeast and mammals. Forecasts and rankings are compared with the model's chances on random networks of up to 6 nodes, and with chances worked out by hand for networks of up to 2,000.
