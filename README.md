@@ -174,13 +174,15 @@ Of a ranking:
 - Each hold that's tried is listed, with the forecast that adding it to your options gives. `rank_every_hold` tries both values of each node that's neither held nor in the goal, and no other hold.
 - The true chance of meeting the goal lies in each range. A share counts the runs of just the patterns that meet it, out of all the runs.
 - A hold's figure is the middle of its range, or its share, to the nearest 0.1%. None is listed after a lower one.
-- With no margin, a hold raises or lowers the chance just if both have ranges, and its own lies wholly above or below the baseline's.
-- With a margin, it does just if that's so and its figure is also at least the margin above or below the baseline's. Where both ranges are at most 0.0001 wide, the figures alone decide.
+- With no margin, a hold is marked as raising or lowering the chance exactly when its range lies wholly above or below the baseline's. If either chance is a sample, it isn't marked.
+- With a margin, a hold keeps that mark if its figure is at least the margin from the baseline's, and otherwise loses it. Where both ranges are at most 0.0001 wide, the figures alone decide.
 - A margin changes no forecast, no chance and no hold's place in the order.
 
-`forecast` and `rank_holds` fail only for a bad hold, start or goal.
+The order and the margin are proved of the figures, and not of the true chances. Two equal chances can get figures 0.1% apart, even with narrow ranges. The figure of a wide range or a sample can be much further off. So a mark proves which way the chance moves, but not that it moves by the whole margin.
 
-The prover has no probabilities, so odds.stet says what a true chance is by the laws that it obeys: a state's chance is the average of those after each node's turn, and is settled once its ending is. The ranges are proved to hold for any chances that obey them.
+`forecast` and `rank_holds` fail only for a bad hold, start or goal. For `rank_every_hold`, that's only tested.
+
+The prover has no probabilities, so odds.stet defines a true chance by the laws that it obeys. A state's chance is the average of the chances after each node's turn. And it's 1 or 0 if all or none of the state's possible endings are the ones asked about. The ranges are proved to hold any chance that obeys those laws.
 
 ## What's checked on every call
 A complete report's patterns are proposed by Stet's graph library, whose search isn't proved. fates.stet checks them against the rules, and panics if one is missing, repeated or not final. So for a complete report, what's said above about finding the right patterns and their counts rests on that check. The check is proved to let no wrong answer through. That the search always passes it is only tested.
