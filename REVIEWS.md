@@ -33,3 +33,20 @@ The ranges do hold the true chances, and the figures are off by only 0.1%. Two o
 5. **Should a forecast's routes be limited?** Extend the ticket's case 3 to r2000. The start reaches only 4,002 states, but the forecast took 4 GB, against 0.5 GB for r1000. The budget isn't meant to limit memory, but README.md's 1 GB for 4 million states wouldn't lead a user to expect that.
 
 Also, a program that adds the package can't compare two forecasts with `==`, as it can two reports. The compiler refuses it, because of `Range`. The package's own tests can, so they don't show this.
+
+## 2027-01-09, at 7f58a99
+No new bug, and three more gaps for the owner to decide. The code hasn't changed since the review above, so its bug and its gaps still stand. Its defaults and terms apply here too, and a *flipper* is a node that's on when it's off itself.
+
+### What was tried
+The review above went deepest on forecasts and margins. This one looked at exploring, comparing, updating together and budgets far over the default. All but the last line went through a program that adds the package.
+- `try_every_hold` on 4,000 random networks of 1 to 8 nodes (about 32,000 holds), against a separate model: fixed nodes, counts, routes, the order of patterns and cycles, lost and gained patterns, and verdicts. They mixed all three kinds of node, both ways of updating, `fix_forced` on and off, samples, and the lowest and highest seeds. Nothing differed, and a second run gave the same answers.
+- 3,000 forecasts of 5 to 10 nodes against that model, most of them updating together. About 300 were samples, whose patterns and routes were checked. Nothing differed.
+- Samples of 2,800 networks of 18 to 40 nodes, and of 18 with 100 nodes. None panicked. Over 100 seeds, `explore` drew its starts evenly.
+- Every state of 26 nodes with the largest budget, which is over 2^30 updates. The counts were right, in 94 seconds and 9.5 GB. No larger network was run to its end.
+- Complete forecasts of 90 random networks of 18 to 20 nodes, for their times.
+- The package's 119 tests as JavaScript. They pass.
+
+### For the owner to decide
+1. **Should one costly run end a sampled forecast after only a few?** s is a switch, and g copies it. Add 14 flippers and 20 faders, leave everything unknown, and make the goal g on. The true chance is 50%, and a ranking begins "Chance of the goal with no hold added: 0.0% (0 of 2 sampled runs)". Of 100 seeds, 64 gave the forecast at most 10 runs, and 22 of those had none unfinished, which is README.md's sign to raise the budget. Seed 6 stops after 2 runs with both patterns found and a third of the budget unspent. Twice the budget gave 683 runs, and 50.4%. This follows NOTES.md's rule for ending a sample, and the text does give the number of runs. 26 of the 2,800 random networks got under 20 runs with at most 2 unfinished.
+2. **Should README.md warn that a raised budget can take minutes?** Its trial times are well short of the slowest. It gives 30 seconds for a forecast of 4 million states. One random network of 20 four-input tables, with everything unknown and a budget of 2 million, took 158 seconds for 1 million states, and still had wide ranges ("72.1% to 72.3%"). Two more of the 90 took over 100 seconds on a busy machine. It gives 25 seconds and 2 GB for exploring every state of 24 nodes, and 24 flippers took 101 seconds and 3.4 GB.
+3. **Should the order of the nodes matter so much to the time?** Take a chain of 2,000 nodes, in which the first is a switch that's held on and each other copies the one before. Updating together, `try_every_hold` takes 1 second if they're listed first to last, and 53 seconds if they're listed last to first. With 500 nodes, either order takes under a second.
