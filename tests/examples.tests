@@ -24,6 +24,11 @@ pub fn flippers(size: Size) -> Network {
   Network.new(List.filled_by(size, at => Node.threshold("n{at}", [("n{at}", -1)], 0)))
 }
 
+// Nodes that keep their values.
+pub fn switches(names: [Text]) -> List<Node> {
+  names.map(name => Node.threshold(name, [], 0, :keep))
+}
+
 // Nodes that turn off and stay off. If they aren't fixed, they put any network over the budget.
 pub fn fading(count: Size) -> List<Node> {
   List.filled_by(count, at => Node.truth_table("fading{at}", [], [false]))

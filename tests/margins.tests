@@ -8,7 +8,7 @@ import ./forecasts { all_off, any_model, is_about, one_at_a_time }
 import ./rankings { SmallBudget, p_on, race_and_latch }
 
 // Writes each hold and its shift, as in "x on raises, z off -".
-fn marks(holds: [RankedHold]) -> Text {
+pub fn marks(holds: [RankedHold]) -> Text {
   holds
     .map(entry => match entry.shift {
       :no_difference_shown => "{entry.hold} -"
