@@ -24,6 +24,10 @@ pub data Share { count: Size, runs: Size } where count <= runs and runs >= 1
 
 pub fn Share.fraction(self) -> F64 { F64(@count) / F64(@runs) }
 
+fn Share.counts(self) -> Text {
+  "{@count.with_commas()} of {@runs.with_noun("sampled run", "sampled runs")}"
+}
+
 pub type Chance = range(Range) | sampled(Share)
 
 // The lower end of the range in parts, or the count of runs.
@@ -54,8 +58,12 @@ internal fn Chance.thousandths(self) -> Int {
 // A narrow range is shown by its middle, and a wide one by its ends, which are rounded outward.
 pub Chance is Shown {
   fn text(self) -> Text {
+    claim if self is :sampled(share) and @has_too_few_runs() {
+      result == "too few runs to tell ({share.counts()})"
+    }
+
     match self {
-      :sampled(share) => "{percent(@thousandths())} ({share.count.with_commas()} of {share.runs.with_noun("sampled run", "sampled runs")})"
+      :sampled(share) => "{percent(@thousandths())} ({share.counts()})"
       :range(range) if range.most == 0 => "exactly 0%"
       :range(range) if range.least == whole => "exactly 100%"
       :range(range) if not range.is_narrow() =>
@@ -70,3 +78,7 @@ pub Chance is Shown {
 }
 
 fn percent(thousandths: Int) -> Text { "{thousandths / 10}.{thousandths % 10}%" }
+
+internal spec fn Chance.has_too_few_runs(self) -> Bool {
+  self is :sampled(share) and share.runs < 100
+}

@@ -24,3 +24,13 @@ test "a share says that it's sampled" {
     == "66.7% (2,000 of 3,000 sampled runs)"
   expect "{Chance.sampled(Share { count: 0, runs: 1 })}" == "0.0% (0 of 1 sampled run)"
 }
+
+type SmallCount = Int where 0 <= it <= 120
+
+test "a share is printed as a percentage just if it has 100 runs" (
+  count: SmallCount,
+  rest: SmallCount,
+) {
+  runs = max(count + rest, 1)
+  expect "{Chance.sampled(Share { count, runs })}".contains("%") == (runs >= 100)
+}

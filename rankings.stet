@@ -97,6 +97,15 @@ pub fn rank_holds(
     }
   }
 
+  // A hold with too few runs is never listed before one that has enough, or has a range.
+  claim if succeeds {
+    every at, entry in result.holds {
+      every later in result.holds[at..] {
+        if entry.chance.has_too_few_runs() { later.chance.has_too_few_runs() }
+      }
+    }
+  }
+
   baseline = prospect(network, options, start, goal)
   var ranked = List<RankedHold>()
   for hold in holds {
