@@ -16,6 +16,7 @@
 10. A hold is said to raise or lower a chance only if its range lies wholly above or below the range with no hold added.
 11. With a margin, a hold whose figure is less than the margin from the figure with no hold added is never said to raise or lower the chance. A figure is what holds are ranked by, to the nearest 0.1%.
 12. A margin changes no forecast, no chance and no hold's place in the order.
+13. A sampled chance out of fewer than 100 runs is never printed as a percentage, and its hold is never listed before one that has a figure.
 
 Rules 1, 2, 3 and 5 hold of a forecast too.
 

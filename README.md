@@ -96,6 +96,8 @@ A `Start` names the nodes that are `on` or `off` at first, and says whether the 
 - **`:complete`.** Every pattern that can be reached is there, however unlikely. A chance is a `:range`, whose `low()` and `high()` have the true chance between them. It's at most 0.0001 wide, unless the coverage says `has_wide_ranges`. If there's only one pattern, its chance is exactly 1.
 - **`:sample`.** A fresh budget was spent on runs from random starting states, with those same random updates, so patterns may be missing. A chance is `:sampled`: the `count` of runs that ended there, out of all `runs`. That includes the `unfinished` ones, which ran out of budget while they wandered, or in a pattern too large to list. If many are unfinished, raise the budget or leave fewer nodes unknown.
 
+**Too few runs.** A sampled chance out of fewer than 100 runs, counting the unfinished ones, has no figure. It prints as "too few runs to tell (0 of 17 sampled runs)", though you can still read its `count`, `runs` and `fraction()`. Raise the budget to get more runs. A larger sample has a figure, but its unfinished runs still lower its shares, since they count for no pattern.
+
 **The limit on narrowing the ranges.** Where the network can go round in loops while its ending is still open, the ranges narrow with each pass over the looping states. Each group of states that all lead to each other gets 500 passes. Beyond those, a forecast may follow 200 million more updates in all. Then it stops with the ranges that it has, and sets `has_wide_ranges`. Rounding can leave them wide too, if the network wanders for more than about 10^20 updates.
 
 In our trials, 16,384 looping states that wander for 100,000 updates got narrow ranges in 0.2 seconds. At the default budget, reaching the limit took 2 to 7 seconds. A forecast of 4 million states took 30 seconds and 1 GB.
@@ -103,7 +105,7 @@ In our trials, 16,384 looping states that wander for 100,000 updates got narrow 
 ## Ranking holds by a goal
 A `Goal` names the nodes that should end `on` or `off`, and a pattern meets it if they're so in all of its states. `rank_holds(network, options, start, goal, holds)` forecasts a `baseline`, and then with each hold added by itself, each with the whole budget. `rank_every_hold(network, options, start, goal)` tries each node that's neither held nor in the goal, off and then on. They fail as `forecast` does, or with a `GoalError`.
 
-The baseline and each of the `holds` has its `forecast`, and its `chance` of meeting the goal. Holds are listed highest first, by the middle of the range or by the share, to the nearest 0.1%. Ties stay in the order tried. A hold's `shift` is `:raises` or `:lowers` if its range lies wholly above or below the baseline's. Otherwise, and always if either is a sample, it's `:no_difference_shown`.
+The baseline and each of the `holds` has its `forecast`, and its `chance` of meeting the goal. Holds are listed highest first, by the middle of the range or by the share, to the nearest 0.1%. Ties stay in the order tried. Holds with too few runs to tell come after all the others, also in the order tried. A hold's `shift` is `:raises` or `:lowers` if its range lies wholly above or below the baseline's. Otherwise, and always if either is a sample, it's `:no_difference_shown`.
 
 ### Giving a margin
 To mark only the differences that are worth an experiment, call `with_margin` on the ranking from either function. With the start above:
@@ -169,11 +171,12 @@ Of a complete forecast:
 Of a sample:
 - It has no ranges. Each share is out of all the runs, and the counts add up with the unfinished runs to that number.
 - Its runs work out a state's updates at most twice as many times as the budget.
+- A chance out of fewer than 100 runs prints as "too few runs to tell", and then its counts.
 
 Of a ranking:
 - Each hold that's tried is listed, with the forecast that adding it to your options gives. `rank_every_hold` tries both values of each node that's neither held nor in the goal, and no other hold.
 - The true chance of meeting the goal lies in each range. A share counts the runs of just the patterns that meet it, out of all the runs.
-- A hold's figure is the middle of its range, or its share, to the nearest 0.1%. None is listed after a lower one.
+- A hold's figure is the middle of its range, or its share, to the nearest 0.1%. None is listed after a lower one. A share of fewer than 100 runs has no figure, and its hold is never listed before one that has.
 - With no margin, a hold is marked as raising or lowering the chance exactly when its range lies wholly above or below the baseline's. If either chance is a sample, it isn't marked.
 - With a margin, a hold keeps that mark if its figure is at least the margin from the baseline's, and otherwise loses it. Where both ranges are at most 0.0001 wide, the figures alone decide.
 - A margin changes no forecast, no chance and no hold's place in the order.
@@ -198,7 +201,7 @@ The same goes for a complete forecast, whose patterns endings.stet checks. That 
 - That a forecast's ranges get narrow within the limit, and that a lone pattern's chance is exactly 1. The claims would let every range be from 0 to 1, so long as the forecast said that they were wide.
 - That a forecast is complete only if its states fit the budget, the number of states that it gives, and that its routes are shortest ones.
 - That a sampled forecast finds any pattern, draws its starts and updates evenly, and counts each run for the pattern that it ended in.
-- The order of a forecast's patterns, and of holds that tie.
-- `low()`, `high()` and `fraction()`, which node an error names, which margins are refused, and the text of forecasts and rankings.
+- The order of a forecast's patterns, and of holds that tie or have too few runs among themselves.
+- `low()`, `high()` and `fraction()`, which node an error names, which margins are refused, and the rest of the text of forecasts and rankings.
 
 The tests compare the package with a plain model on random networks of up to 11 nodes, with figures worked out by hand for samples and for patterns of up to 65,536 states, and with published results for the cell cycles of yeast and mammals. Forecasts and rankings are compared with the model's chances on random networks of up to 6 nodes, and with chances worked out by hand for networks of up to 2,000.

@@ -13,6 +13,14 @@ pub fn Range.high(self) -> F64 { F64(@most) / F64(whole) }
 // Whether it's at most 0.0001 wide.
 pub fn Range.is_narrow(self) -> Bool { @most - @least <= whole / 10_000 }
 
+// The middle of the range, to the nearest thousandth.
+internal fn Range.figure(self) -> Int {
+  // It's within half a thousandth, and a half is rounded up.
+  claim (2 * result - 1) * whole <= 1_000 * (@least + @most) < (2 * result + 1) * whole
+
+  (500 * (@least + @most) + whole / 2) / whole
+}
+
 // The range of a chance that's at least `least`, where the chance of anything else is at least
 // `rest`.
 internal fn Range.from_bounds(least: Parts, rest: Parts) -> Range {
@@ -23,6 +31,22 @@ internal fn Range.from_bounds(least: Parts, rest: Parts) -> Range {
 pub data Share { count: Size, runs: Size } where count <= runs and runs >= 1
 
 pub fn Share.fraction(self) -> F64 { F64(@count) / F64(@runs) }
+
+// A share of fewer runs than this says too little to be printed as a percentage, or ranked by.
+const fewest_runs = 100
+
+// The share to the nearest thousandth, or none if it has too few runs.
+fn Share.figure(self) -> Int? {
+  claim (result is none) == Chance.sampled(self).has_too_few_runs()
+
+  // It's within half a thousandth, and a half is rounded up.
+  claim if result is some(figure) {
+    (2 * figure - 1) * @runs <= 2_000 * @count < (2 * figure + 1) * @runs
+  }
+
+  if @runs < fewest_runs { return none }
+  Int((2_000 * i128(@count) + @runs) / (2 * @runs))
+}
 
 fn Share.counts(self) -> Text {
   "{@count.with_commas()} of {@runs.with_noun("sampled run", "sampled runs")}"
@@ -38,20 +62,11 @@ internal fn Chance.amount(self) -> Size {
   }
 }
 
-// The middle of the range, or the share, to the nearest thousandth.
-internal fn Chance.thousandths(self) -> Int {
-  // It's within half a thousandth, and a half is rounded up.
-  claim if self is :range(range) {
-    (2 * result - 1) * whole <= 1_000 * (range.least + range.most) < (2 * result + 1) * whole
-  }
-
-  claim if self is :sampled(share) {
-    (2 * result - 1) * share.runs <= 2_000 * share.count < (2 * result + 1) * share.runs
-  }
-
+// The thousandths that holds are ranked by, or none for a share of too few runs.
+internal fn Chance.figure(self) -> Int? {
   match self {
-    :range(range) => (500 * (range.least + range.most) + whole / 2) / whole
-    :sampled(share) => Int((2_000 * i128(share.count) + share.runs) / (2 * share.runs))
+    :range(range) => range.figure()
+    :sampled(share) => share.figure()
   }
 }
 
@@ -63,15 +78,18 @@ pub Chance is Shown {
     }
 
     match self {
-      :sampled(share) => "{percent(@thousandths())} ({share.counts()})"
+      :sampled(share) => match share.figure() {
+        some(figure) => "{percent(figure)} ({share.counts()})"
+        none => "too few runs to tell ({share.counts()})"
+      }
       :range(range) if range.most == 0 => "exactly 0%"
       :range(range) if range.least == whole => "exactly 100%"
       :range(range) if not range.is_narrow() =>
         "{percent(1_000 * range.least / whole)} to {percent((1_000 * range.most).ceil_div(whole))}"
-      :range(_) => match @thousandths() {
+      :range(range) => match range.figure() {
         0 => "under 0.1%"
         1_000 => "over 99.9%"
-        else => percent(@thousandths())
+        else => percent(range.figure())
       }
     }
   }

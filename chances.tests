@@ -22,7 +22,9 @@ test "a wide range is shown by its ends, rounded outward" {
 test "a share says that it's sampled" {
   expect "{Chance.sampled(Share { count: 2_000, runs: 3_000 })}"
     == "66.7% (2,000 of 3,000 sampled runs)"
-  expect "{Chance.sampled(Share { count: 0, runs: 1 })}" == "0.0% (0 of 1 sampled run)"
+  expect "{Chance.sampled(Share { count: 0, runs: 100 })}" == "0.0% (0 of 100 sampled runs)"
+  expect "{Chance.sampled(Share { count: 0, runs: 1 })}"
+    == "too few runs to tell (0 of 1 sampled run)"
 }
 
 type SmallCount = Int where 0 <= it <= 120

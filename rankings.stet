@@ -24,7 +24,8 @@ pub type Shift = raises | lowers | no_difference_shown
 
 pub data RankedHold { hold: Hold, forecast: Forecast, chance: Chance, shift: Shift }
 
-// The `baseline` has no hold added. The holds with the highest chance come first.
+// The `baseline` has no hold added. The holds with the highest chance come first, and those with
+// too few runs to tell come last.
 pub data Ranking { baseline: Prospect, holds: List<RankedHold> }
 
 pub Ranking is Shown {
@@ -93,7 +94,9 @@ pub fn rank_holds(
 
   claim if succeeds {
     every at in 1..result.holds.size {
-      result.holds[at - 1].chance.thousandths() >= result.holds[at].chance.thousandths()
+      if result.holds[at].chance.figure() is some(later) {
+        result.holds[at - 1].chance.figure() is some(earlier) and earlier >= later
+      }
     }
   }
 
@@ -118,8 +121,13 @@ pub fn rank_holds(
   }
 
   prove ranked.map(entry => entry.hold) == holds
-  ranked.sort_by_int(entry => -entry.chance.thousandths())
+  ranked.sort_by_int(entry => sort_key(entry.chance))
   Ranking { baseline, holds: ranked }
+}
+
+// Puts the highest figure first, and a chance that has none after a figure of 0.
+fn sort_key(chance: Chance) -> Int {
+  if chance.figure() is some(figure) { -figure } else { 1 }
 }
 
 // Returns the same ranking, in which a hold raises or lowers the chance only if its figure is at
@@ -257,7 +265,7 @@ fn shift_by_margin(baseline: Chance, chance: Chance, margin: Margin) -> Shift {
 
   // Nobody is sent to try a hold for a difference that's too small, or that may not be there.
   claim if result is not :no_difference_shown {
-    (chance.thousandths() - baseline.thousandths()).abs() >= 10 * margin
+    (is_margin_above(chance, baseline, margin) or is_margin_above(baseline, chance, margin))
       and is_shift(result, baseline, chance)
   }
 
@@ -270,7 +278,8 @@ fn shift_by_margin(baseline: Chance, chance: Chance, margin: Margin) -> Shift {
       and (result is :lowers) == is_margin_above(baseline, chance, margin)
   }
 
-  gap = (chance.thousandths() - baseline.thousandths()).abs()
+  (:range(before), :range(after)) = (baseline, chance) else return :no_difference_shown
+  gap = (after.figure() - before.figure()).abs()
   if gap >= 10 * margin { shift_of(baseline, chance) } else { :no_difference_shown }
 }
 
@@ -336,5 +345,5 @@ spec fn is_shift_by_margin(shift: Shift, baseline: Chance, chance: Chance, margi
 }
 
 spec fn is_margin_above(one: Chance, other: Chance, margin: Int) -> Bool {
-  one.thousandths() >= other.thousandths() + 10 * margin
+  one.figure() is some(upper) and other.figure() is some(lower) and upper >= lower + 10 * margin
 }

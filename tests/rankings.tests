@@ -150,7 +150,7 @@ test "a ranking agrees with the model" (seed: Int, update: Update, budget: Small
           else => 0
         })
 
-        F64(1_000 * share.count) / F64(share.runs)
+        if share.runs < 100 { -1.0 } else { F64(1_000 * share.count) / F64(share.runs) }
       }
     }
 

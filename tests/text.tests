@@ -101,8 +101,8 @@ test "a sampled forecast says that it's one, and its shares are out of all runs"
   options = Options { update: :one_at_a_time, budget: 100, seed: 2 }
   expect "{settle.forecast(network, options, start)}" == """
     A sample of 11 runs (1 unfinished). Patterns may be missing.
-    - 45.5% (5 of 11 sampled runs): steady with p on
-    - 45.5% (5 of 11 sampled runs): steady with q on
+    - too few runs to tell (5 of 11 sampled runs): steady with p on
+    - too few runs to tell (5 of 11 sampled runs): steady with q on
     """
 }
 
