@@ -15,6 +15,11 @@ pub fn Range.is_narrow(self) -> Bool { @most - @least <= whole / 10_000 }
 
 // The middle of the range, to the nearest thousandth.
 internal fn Range.figure(self) -> Int {
+  // A true chance that's exactly halfway is rounded up, wherever it is in a narrow range.
+  claim every figure: Int {
+    if @is_narrow() and @has_halfway_below(figure) { result == figure }
+  }
+
   // It's within half a thousandth, and a half is rounded up.
   claim (2 * result - 1) * whole <= 1_000 * (@least + @most) < (2 * result + 1) * whole
 
@@ -77,6 +82,10 @@ pub Chance is Shown {
       result == "too few runs to tell ({share.counts()})"
     }
 
+    claim if self is :range(range) and range.is_narrow() and 0 < range.figure() < 1_000 {
+      result == percent(range.figure())
+    }
+
     match self {
       :sampled(share) => match share.figure() {
         some(figure) => "{percent(figure)} ({share.counts()})"
@@ -96,6 +105,13 @@ pub Chance is Shown {
 }
 
 fn percent(thousandths: Int) -> Text { "{thousandths / 10}.{thousandths % 10}%" }
+
+// The rest of this file defines the terms that the claims use.
+
+// The range includes the point halfway between this many thousandths and one fewer.
+spec fn Range.has_halfway_below(self, thousandths: Int) -> Bool {
+  2_000 * @least <= (2 * thousandths - 1) * whole <= 2_000 * @most
+}
 
 internal spec fn Chance.has_too_few_runs(self) -> Bool {
   self is :sampled(share) and share.runs < 100
