@@ -17,6 +17,7 @@
 11. With a margin, a hold whose figure is less than the margin from the figure with no hold added is never said to raise or lower the chance. A figure is what holds are ranked by, to the nearest 0.1%.
 12. A margin changes no forecast, no chance and no hold's place in the order.
 13. A sampled chance out of fewer than 100 runs is never printed as a percentage, and its hold is never listed before one that has a figure.
+14. With a narrow range, a true chance that's exactly halfway between two tenths of a percent is always rounded up.
 
 Rules 1, 2, 3 and 5 hold of a forecast too.
 
@@ -41,8 +42,9 @@ Rules 1, 2, 3 and 5 hold of a forecast too.
 - A start or a goal may name a node twice with the same value. A start that gives a node both values fails even if the node is held.
 - Every pattern meets a goal that names no nodes. An unfinished run meets no goal.
 - If every pattern of a complete forecast meets the goal, its chance is exactly 1, and if none does, exactly 0.
-- A listed hold may be on a node of the goal. A chance that's halfway between two tenths of a percent is rounded up.
-- A printed range that's at most 0.0001 wide is shown by its middle, and only a certainty as 0% or 100%. A wider one is shown by its ends, rounded outward.
+- A listed hold may be on a node of the goal.
+- A share that's halfway between two tenths of a percent is rounded up, and so is the middle of a wide range.
+- A printed range that's at most 0.0001 wide is shown by its figure, and only a certainty as 0% or 100%. A wider one is shown by its ends, rounded outward.
 - With a margin, a hold raises or lowers the chance if its figure is at least the margin above or below, and rule 10 allows it. The printed ranking then ends with a line that gives the margin.
 - A margin is a whole number of percentage points from 1 to 100. Any other is a caller's mistake, and panics. `Margin.of(n)` checks one that comes from outside.
 - A chance that prints as "under 0.1%" has a figure of 0.0%, and one that prints as "over 99.9%" has 100.0%.

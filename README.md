@@ -105,7 +105,9 @@ In our trials, 16,384 looping states that wander for 100,000 updates got narrow 
 ## Ranking holds by a goal
 A `Goal` names the nodes that should end `on` or `off`, and a pattern meets it if they're so in all of its states. `rank_holds(network, options, start, goal, holds)` forecasts a `baseline`, and then with each hold added by itself, each with the whole budget. `rank_every_hold(network, options, start, goal)` tries each node that's neither held nor in the goal, off and then on. They fail as `forecast` does, or with a `GoalError`.
 
-The baseline and each of the `holds` has its `forecast`, and its `chance` of meeting the goal. Holds are listed highest first, by the middle of the range or by the share, to the nearest 0.1%. Ties stay in the order tried. Holds with too few runs to tell come after all the others, also in the order tried. A hold's `shift` is `:raises` or `:lowers` if its range lies wholly above or below the baseline's. Otherwise, and always if either is a sample, it's `:no_difference_shown`.
+The baseline and each of the `holds` has its `forecast`, and its `chance` of meeting the goal. Holds are listed by their *figures*, highest first. Ties stay in the order tried. Holds with too few runs to tell come after all the others, also in the order tried. A hold's `shift` is `:raises` or `:lowers` if its range lies wholly above or below the baseline's. Otherwise, and always if either is a sample, it's `:no_difference_shown`.
+
+A figure is the middle of the range, or the share, to the nearest 0.1%. But if a range is at most 0.0001 wide and includes a point halfway between two tenths of a percent, its figure is the upper tenth. So 15/16 is always 93.8%, and a chance that's just under halfway may be rounded up too. Such a narrow range is printed as its figure, in a forecast as well.
 
 ### Giving a margin
 To mark only the differences that are worth an experiment, call `with_margin` on the ranking from either function. With the start above:
@@ -176,7 +178,8 @@ Of a sample:
 Of a ranking:
 - Each hold that's tried is listed, with the forecast that adding it to your options gives. `rank_every_hold` tries both values of each node that's neither held nor in the goal, and no other hold.
 - The true chance of meeting the goal lies in each range. A share counts the runs of just the patterns that meet it, out of all the runs.
-- A hold's figure is the middle of its range, or its share, to the nearest 0.1%. None is listed after a lower one. A share of fewer than 100 runs has no figure, and its hold is never listed before one that has.
+- A hold's figure is the middle of its range, or its share, to the nearest 0.1%. A range that's at most 0.0001 wide gets the upper tenth if it includes a halfway point, so a true chance that's exactly there is always rounded up.
+- No hold is listed after one with a lower figure. A share of fewer than 100 runs has no figure, and its hold is never listed before one that has.
 - With no margin, a hold is marked as raising or lowering the chance exactly when its range lies wholly above or below the baseline's. If either chance is a sample, it isn't marked.
 - With a margin, a hold keeps that mark if its figure is at least the margin from the baseline's, and otherwise loses it. Where both ranges are at most 0.0001 wide, the figures alone decide.
 - A margin changes no forecast, no chance and no hold's place in the order.

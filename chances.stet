@@ -13,17 +13,21 @@ pub fn Range.high(self) -> F64 { F64(@most) / F64(whole) }
 // Whether it's at most 0.0001 wide.
 pub fn Range.is_narrow(self) -> Bool { @most - @least <= whole / 10_000 }
 
-// The middle of the range, to the nearest thousandth.
+// The middle of the range, to the nearest thousandth. A narrow range that includes a point halfway
+// between two thousandths gets the upper one.
 internal fn Range.figure(self) -> Int {
   // A true chance that's exactly halfway is rounded up, wherever it is in a narrow range.
   claim every figure: Int {
     if @is_narrow() and @has_halfway_below(figure) { result == figure }
   }
 
-  // It's within half a thousandth, and a half is rounded up.
-  claim (2 * result - 1) * whole <= 1_000 * (@least + @most) < (2 * result + 1) * whole
+  // Any other is within half a thousandth of the middle.
+  claim (@is_narrow() and @has_halfway_below(result))
+    or (2 * result - 1) * whole <= 1_000 * (@least + @most) < (2 * result + 1) * whole
 
-  (500 * (@least + @most) + whole / 2) / whole
+  // A narrow range's upper end rounds as its middle does, unless a halfway point is between them.
+  doubled = if @is_narrow() { 2 * @most } else { @least + @most }
+  (500 * doubled + whole / 2) / whole
 }
 
 // The range of a chance that's at least `least`, where the chance of anything else is at least
@@ -75,7 +79,7 @@ internal fn Chance.figure(self) -> Int? {
   }
 }
 
-// A narrow range is shown by its middle, and a wide one by its ends, which are rounded outward.
+// A narrow range is shown by its figure, and a wide one by its ends, which are rounded outward.
 pub Chance is Shown {
   fn text(self) -> Text {
     claim if self is :sampled(share) and @has_too_few_runs() {

@@ -13,6 +13,14 @@ test "a narrow range is shown by its middle, and only a certainty as 0% or 100%"
   expect "{between(1_000_000, 1_000_000)}" == "exactly 100%"
 }
 
+test "a narrow range that includes a halfway point is rounded up, and a wide one isn't" {
+  expect "{between(62_410, 62_500)}" == "6.3%"
+  expect "{between(62_410, 62_499)}" == "6.2%"
+  expect "{between(420, 510)}" == "0.1%"
+  expect "{between(999_420, 999_510)}" == "over 99.9%"
+  expect between(62_399, 62_500).figure() == 62
+}
+
 test "a wide range is shown by its ends, rounded outward" {
   expect "{between(123_900, 456_100)}" == "12.3% to 45.7%"
   expect "{between(500_000, 500_101)}" == "50.0% to 50.1%"

@@ -1,11 +1,11 @@
 // Rankings that are given a margin.
 
 import settle {
-  Chance, Goal, Hold, Margin, Network, Node, Options, RankedHold, Ranking, Shift, Start, Update,
+  Goal, Hold, Margin, Network, Node, Options, RankedHold, Ranking, Shift, Start, Update,
 }
 import ./examples { fading, race, toggle }
 import ./forecasts { all_off, any_model, is_about, one_at_a_time }
-import ./rankings { SmallBudget, p_on, race_and_latch }
+import ./rankings { SmallBudget, figure, p_on, race_and_latch }
 
 // Writes each hold and its shift, as in "x on raises, z off -".
 pub fn marks(holds: [RankedHold]) -> Text {
@@ -113,12 +113,6 @@ test "a caller can still take a ranking apart by its two fields" {
   expect is_about(baseline.chance, 0.75) and marks(holds) == "b off raises, b on lowers"
 }
 
-// The middle of the range in tenths of a percent, or none for a sample.
-fn figure(chance: Chance) -> F64? {
-  :range(range) = chance else return none
-  (500.0 * (range.low() + range.high())).round()
-}
-
 test "every margin agrees with the model" (seed: Int, update: Update, budget: SmallBudget) {
   model = any_model(seed, update)
   (start, starts) = model.random_start(seed)
@@ -136,15 +130,17 @@ test "every margin agrees with the model" (seed: Int, update: Update, budget: Sm
     marked = ranking.with_margin(margin)
     expect marked.baseline == ranking.baseline and marked.holds.size == ranking.holds.size
     for at, entry in ranking.holds {
-      shift: Shift = match (figure(ranking.baseline.chance), figure(entry.chance)) {
-        (some(before), some(after)) if after >= before + F64(10 * margin) => :raises
-        (some(before), some(after)) if after <= before - F64(10 * margin) => :lowers
+      shift: Shift = match (ranking.baseline.chance, entry.chance) {
+        (:range(before), :range(after)) if figure(after) >= figure(before) + F64(10 * margin) =>
+          :raises
+        (:range(before), :range(after)) if figure(after) <= figure(before) - F64(10 * margin) =>
+          :lowers
         else => :no_difference_shown
       }
 
       expect marked.holds[at] == RankedHold { ..entry, shift }
 
-      // Each of the two figures is within 0.05 + 0.005 points of its true chance.
+      // A figure is at most 0.05 points under its true chance, or 0.05 + 0.01 over.
       if shift is :raises { expect true_gains[at] >= F64(margin) - 0.11 }
       if shift is :lowers { expect true_gains[at] <= 0.11 - F64(margin) }
     }

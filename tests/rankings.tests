@@ -1,7 +1,7 @@
 import random
 import settle {
-  Goal, GoalError, Hold, HoldError, Network, Node, Options, Ranking, Shift, Start, StartError,
-  Update,
+  Goal, GoalError, Hold, HoldError, Network, Node, Options, Range, Ranking, Shift, Start,
+  StartError, Update,
 }
 import ./examples { fading, race, toggle }
 import ./forecasts { all_off, any_model, is_about, one_at_a_time, together }
@@ -111,6 +111,13 @@ test "a bad start, goal or hold fails with an error that names the node" {
   expect refusal(all_off, Goal {}, [Hold.off("b")]) == "can't hold b both on and off"
 }
 
+// A narrow range's figure, in tenths of a percent.
+pub fn figure(range: Range) -> F64 {
+  (low, high) = (1_000.0 * range.low(), 1_000.0 * range.high())
+  halfway = low.floor() + 0.5
+  if low <= halfway <= high { halfway.ceil() } else { ((low + high) / 2.0).round() }
+}
+
 pub type SmallBudget = Int where 1 <= it <= 80
 
 test "a ranking agrees with the model" (seed: Int, update: Update, budget: SmallBudget) {
@@ -139,10 +146,10 @@ test "a ranking agrees with the model" (seed: Int, update: Update, budget: Small
       == settle.forecast(model.network(), Options { ..held.options(), budget, seed }, start)
 
     held_truth = held.chance_of(held.random_start(seed).1, node, is_on)
-    middle = match entry.chance {
+    tenths = match entry.chance {
       :range(range) => {
         expect range.low() - 1e-12 <= held_truth <= range.high() + 1e-12 and range.is_narrow()
-        500.0 * (range.low() + range.high())
+        figure(range)
       }
       :sampled(share) => {
         expect share.count == entry.forecast.patterns.sum(pattern => match pattern.chance {
@@ -161,7 +168,7 @@ test "a ranking agrees with the model" (seed: Int, update: Update, budget: Small
       :no_difference_shown => is_sampled or held_truth.is_near(truth, 0.0002)
     }
 
-    place = (middle.round(), -(2 * held_node + Int(entry.hold.is_on)))
+    place = (tenths.round(), -(2 * held_node + Int(entry.hold.is_on)))
     expect place < previous
     previous = place
   }
