@@ -6,6 +6,7 @@ import settle {
 import ./examples { fading, race, toggle }
 import ./forecasts { all_off, any_model, is_about, one_at_a_time }
 import ./rankings { SmallBudget, figure, p_on, race_and_latch }
+import ./wandering { first_on, tug_of_war }
 
 // Writes each hold and its shift, as in "x on raises, z off -".
 pub fn marks(holds: [RankedHold]) -> Text {
@@ -106,6 +107,21 @@ test "a sample shows no difference, however far apart the figures are" {
   expect ranking.holds[0].chance is :sampled(after) and after.fraction() > 0.99
   expect marks(ranking.with_margin(5).holds) == "x on -, q on -"
   expect "{ranking.with_margin(5)}" == "{ranking}\nMargin: 5 percentage points."
+}
+
+test "a wide range is marked only if its nearer end is the margin away" {
+  set_time_limit(120s)
+  (goal, holds) = (Goal { on: ["n0"] }, [Hold.off("n0"), Hold.on("n0")])
+  ranking = settle.rank_holds(tug_of_war(2_000), one_at_a_time, first_on(598), goal, holds)
+  expect "{ranking.baseline.chance}" == "27.5% to 33.4%"  // The true chance is 29.9%.
+  expect ranking.holds.map(entry => "{entry.chance}") == ["exactly 100%", "exactly 0%"]
+  expect marks(ranking.holds) == "n0 on raises, n0 off lowers"
+  expect marks(ranking.with_margin(27).holds) == "n0 on raises, n0 off lowers"
+  for margin in [28, 30, 66] {
+    expect marks(ranking.with_margin(margin).holds) == "n0 on raises, n0 off -"
+  }
+
+  expect marks(ranking.with_margin(67).holds) == "n0 on -, n0 off -"
 }
 
 test "a caller can still take a ranking apart by its two fields" {

@@ -27,7 +27,7 @@ test "a network that wanders for 100,000 updates still gets narrow ranges" {
 
 // A line whose first nodes are on. The edge moves either way with the same chance, until the line
 // is all on or all off. With k of n nodes on, the chance of all on is k / n.
-fn tug_of_war(size: Size) -> Network {
+pub fn tug_of_war(size: Size) -> Network {
   Network.new(List.filled_by(size, at => {
     (left, own, right) = ("n{at - 1}", "n{at}", "n{at + 1}")
     if at == 0 {
@@ -39,7 +39,7 @@ fn tug_of_war(size: Size) -> Network {
   }))
 }
 
-fn first_on(count: Size) -> Start {
+pub fn first_on(count: Size) -> Start {
   Start { on: List.filled_by(count, at => "n{at}"), rest: :off }
 }
 
