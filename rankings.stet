@@ -146,6 +146,11 @@ pub fn Ranking.with_margin(take self, margin: Margin) -> RankingWithMargin {
     is_shift_by_margin(entry.shift, result.baseline.chance, entry.chance, margin)
   }
 
+  // If either range is wide, a mark is right wherever in the ranges the true chances are.
+  claim every entry in result.holds {
+    is_worth_its_mark(entry.shift, result.baseline.chance, entry.chance, margin)
+  }
+
   var ranking = RankingWithMargin { baseline: take @baseline, holds: take @holds, margin }
   for edit entry in ranking.holds {
     entry.shift = shift_by_margin(ranking.baseline.chance, entry.chance, margin)
@@ -269,6 +274,8 @@ fn shift_by_margin(baseline: Chance, chance: Chance, margin: Margin) -> Shift {
       and is_shift(result, baseline, chance)
   }
 
+  claim is_worth_its_mark(result, baseline, chance, margin)
+
   // Where both ranges are narrow, the figures alone decide.
   claim if baseline is :range(one)
       and one.is_narrow()
@@ -346,4 +353,35 @@ spec fn is_shift_by_margin(shift: Shift, baseline: Chance, chance: Chance, margi
 
 spec fn is_margin_above(one: Chance, other: Chance, margin: Int) -> Bool {
   one.figure() is some(upper) and other.figure() is some(lower) and upper >= lower + 10 * margin
+}
+
+spec fn is_worth_its_mark(shift: Shift, baseline: Chance, chance: Chance, margin: Int) -> Bool {
+  opaque
+  if baseline is :range(before)
+      and chance is :range(after)
+      and not (before.is_narrow() and after.is_narrow()) {
+    match shift {
+      :raises => is_truly_above(after, before, margin)
+      :lowers => is_truly_above(before, after, margin)
+      :no_difference_shown => true
+    }
+  }
+}
+
+// Each chance in the upper range is at least the margin above each in the lower one. The two are
+// written as fractions of the same `scale`.
+spec fn is_truly_above(upper: Range, lower: Range, margin: Int) -> Bool {
+  every scale: Int {
+    every high: Int {
+      every low: Int {
+        if is_in(upper, high, scale) and is_in(lower, low, scale) {
+          100 * (high - low) >= margin * scale
+        }
+      }
+    }
+  }
+}
+
+spec fn is_in(range: Range, amount: Int, scale: Int) -> Bool {
+  scale > 0 and range.least * scale <= whole * amount <= range.most * scale
 }
