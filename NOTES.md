@@ -1,8 +1,5 @@
 # Notes
 
-## Open questions about the spec
-1. Should a margin mark a hold whose difference isn't certain? The margin's ticket says to go by the figures. But a sample's figure, or the middle of a wide range, can be a margin away when the true chances are equal, and rule 10 forbids a mark there. The ticket doesn't name that rule, so it's kept: with a margin too, a hold has no difference shown if either chance is sampled, or if the two ranges overlap. Where both ranges are narrow, the figures alone decide.
-
 ## Rules that must always hold
 1. A final pattern is closed: no allowed update leads out of it.
 2. A final pattern has nothing extra: each of its states leads to all the others.
@@ -18,6 +15,7 @@
 12. A margin changes no forecast, no chance and no hold's place in the order.
 13. A sampled chance out of fewer than 100 runs is never printed as a percentage, and its hold is never listed before one that has a figure.
 14. With a narrow range, a true chance that's exactly halfway between two tenths of a percent is always rounded up.
+15. With a margin, if either range is wide, a hold is marked only if the true chances differ by at least the margin.
 
 Rules 1, 2, 3 and 5 hold of a forecast too.
 
@@ -45,6 +43,6 @@ Rules 1, 2, 3 and 5 hold of a forecast too.
 - A listed hold may be on a node of the goal.
 - A share that's halfway between two tenths of a percent is rounded up, and so is the middle of a wide range.
 - A printed range that's at most 0.0001 wide is shown by its figure, and only a certainty as 0% or 100%. A wider one is shown by its ends, rounded outward.
-- With a margin, a hold raises or lowers the chance if its figure is at least the margin above or below, and rule 10 allows it. The printed ranking then ends with a line that gives the margin.
+- A ranking with a margin is printed with a last line that gives the margin.
 - A margin is a whole number of percentage points from 1 to 100. Any other is a caller's mistake, and panics. `Margin.of(n)` checks one that comes from outside.
 - A chance that prints as "under 0.1%" has a figure of 0.0%, and one that prints as "over 99.9%" has 100.0%.

@@ -127,7 +127,7 @@ Margin: 30 percentage points.
 
 A `Margin` is a whole number of percentage points, from 1 to 100. Any other number panics, so check one from outside with `Margin.of(n)`, which returns none for it.
 
-You get a `RankingWithMargin`, which has the `margin`, and the same `baseline` and `holds` apart from their shifts. A hold raises or lowers the chance if its figure, the one that it's ranked by, is at least the margin above or below the baseline's. But a margin never adds a mark: if either chance is a sample, or two wide ranges overlap, there's no difference shown however far apart the figures are.
+You get a `RankingWithMargin`, which has the `margin`, and the same `baseline` and `holds` apart from their shifts. Where both ranges are at most 0.0001 wide, a hold raises or lowers the chance if its figure is at least the margin above or below the baseline's. If either is wider, their nearer ends have to be at least the margin apart. A margin never marks a sample, however far apart the figures are.
 
 Nothing is forecast again, since the ranking's forecasts move to the result. To keep the ranking and try another margin, write `(copy ranking).with_margin(5)`, which takes as much memory again.
 
@@ -181,10 +181,11 @@ Of a ranking:
 - A hold's figure is the middle of its range, or its share, to the nearest 0.1%. A range that's at most 0.0001 wide gets the upper tenth if it includes a halfway point, so a true chance that's exactly there is always rounded up.
 - No hold is listed after one with a lower figure. A share of fewer than 100 runs has no figure, and its hold is never listed before one that has.
 - With no margin, a hold is marked as raising or lowering the chance exactly when its range lies wholly above or below the baseline's. If either chance is a sample, it isn't marked.
-- With a margin, a hold keeps that mark if its figure is at least the margin from the baseline's, and otherwise loses it. Where both ranges are at most 0.0001 wide, the figures alone decide.
+- With a margin, where both ranges are at most 0.0001 wide, a hold keeps that mark just if its figure is at least the margin from the baseline's.
+- If either range is wider, it keeps the mark just if their nearer ends are at least the margin apart. The true chances then differ by at least the margin.
 - A margin changes no forecast, no chance and no hold's place in the order.
 
-The order and the margin are proved of the figures, and not of the true chances. Two equal chances can get figures 0.1% apart, even with narrow ranges. The figure of a wide range or a sample can be much further off. So a mark proves which way the chance moves, but not that it moves by the whole margin.
+The order is proved of the figures, and not of the true chances. So is the margin between two narrow ranges, where a marked difference can be under the margin by as much as rounding hides. Two equal chances that are just under halfway can get figures 0.1% apart. The figure of a wide range or a sample can be much further off.
 
 `forecast` and `rank_holds` fail only for a bad hold, start or goal. For `rank_every_hold`, that's only tested.
 

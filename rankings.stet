@@ -130,8 +130,9 @@ fn sort_key(chance: Chance) -> Int {
   if chance.figure() is some(figure) { -figure } else { 1 }
 }
 
-// Returns the same ranking, in which a hold raises or lowers the chance only if its figure is at
-// least the margin from the baseline's. A sample or an overlapping range still shows no difference.
+// Returns the same ranking, in which a hold raises or lowers the chance only if it's at least the
+// margin from the baseline. Two narrow ranges go by their figures, and any others by their nearer
+// ends. A sample still shows no difference.
 pub fn Ranking.with_margin(take self, margin: Margin) -> RankingWithMargin {
   spec before = old self
 
@@ -285,9 +286,20 @@ fn shift_by_margin(baseline: Chance, chance: Chance, margin: Margin) -> Shift {
       and (result is :lowers) == is_margin_above(baseline, chance, margin)
   }
 
-  (:range(before), :range(after)) = (baseline, chance) else return :no_difference_shown
-  gap = (after.figure() - before.figure()).abs()
-  if gap >= 10 * margin { shift_of(baseline, chance) } else { :no_difference_shown }
+  match (baseline, chance) {
+    (:range(before), :range(after)) if clears_margin(after, before, margin) => :raises
+    (:range(before), :range(after)) if clears_margin(before, after, margin) => :lowers
+    else => :no_difference_shown
+  }
+}
+
+// A wide range's figure can be far from its true chance, so only its ends can be trusted.
+fn clears_margin(upper: Range, lower: Range, margin: Margin) -> Bool {
+  if upper.is_narrow() and lower.is_narrow() {
+    upper.figure() - lower.figure() >= 10 * margin
+  } else {
+    100 * (upper.least - lower.most) >= margin * whole
+  }
 }
 
 // The rest of this file defines the terms that the claims use.
@@ -346,9 +358,18 @@ spec fn is_above(one: Chance, other: Chance) -> Bool {
 }
 
 spec fn is_shift_by_margin(shift: Shift, baseline: Chance, chance: Chance, margin: Int) -> Bool {
-  (shift is :raises) == (is_margin_above(chance, baseline, margin) and is_above(chance, baseline))
-    and (shift is :lowers)
-      == (is_margin_above(baseline, chance, margin) and is_above(baseline, chance))
+  (shift is :raises) == is_marked_above(chance, baseline, margin)
+    and (shift is :lowers) == is_marked_above(baseline, chance, margin)
+}
+
+// If either range is wide, their nearer ends have to be the margin apart, as well as their figures.
+spec fn is_marked_above(one: Chance, other: Chance, margin: Int) -> Bool {
+  is_above(one, other)
+    and is_margin_above(one, other, margin)
+    and one is :range(upper)
+    and other is :range(lower)
+    and ((upper.is_narrow() and lower.is_narrow())
+      or 100 * upper.least >= 100 * lower.most + margin * whole)
 }
 
 spec fn is_margin_above(one: Chance, other: Chance, margin: Int) -> Bool {
