@@ -2,13 +2,17 @@
 
 import ./dynamics { Dynamics }
 import ./reach { is_final, leads_to }
-import ./rules { State, agrees }
+import ./rules { Rule, State, agrees }
 
 // Returns the value of each node that's held or forced, and none for the others. A node is forced
 // if its rule gives only one answer, given the nodes that are already fixed. It takes that value at
 // its next update and keeps it, so it has that value in every final pattern.
 pub fn fix(dynamics: Dynamics) -> List<Bool?> {
   claim is_trap(dynamics, result) and loses_no_pattern(dynamics, result)
+
+  // In any order of the nodes, a rule is looked at once, and again for each input at the most. A
+  // look asks whether it can give on, and then off.
+  claim Rule.can_give.calls.size <= 2 * dynamics.rules.sum(rule => 1 + rule.inputs.size)
 
   var fixed = copy dynamics.held
   loop {
