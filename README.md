@@ -64,7 +64,7 @@ Each of the report's `patterns` has its `states` (one for a steady state), an ex
 Time and memory grow with the budget. In our trials, every state of 20 free nodes took up to 3 seconds. With 24, updated one at a time, it took 25 seconds and 2 GB.
 
 ## Holding nodes
-`try_holds(network, options, holds)` explores a `baseline`, and then the network with each hold added by itself. `try_every_hold(network, options)` tries each node off and on. Each exploration gets the whole budget.
+`try_holds(network, options, holds)` explores a `baseline`, and then the network with each hold added by itself. `try_every_hold(network, options)` tries each node off and on. Each exploration gets the whole budget. You needn't sort the nodes: in our trials, every hold on a chain of 2,000 took about a second, in any order.
 
 Each of the `effects` has its own `report`, the positions of the baseline's patterns that are `lost`, and of its own that are `gained`. Patterns are compared as sets of states, leaving out the held node. The `verdict` is `:changed` if any is lost or gained. Otherwise it's `:unchanged`, or `:no_change_found` if either report is a sample.
 
@@ -140,6 +140,7 @@ Of every report:
 - A held node has its held value in every state of every pattern and route.
 - A route takes only allowed updates, and ends in its pattern.
 - Once the fixed nodes have their values, no update changes them, and every final pattern has those values. So fixing forced nodes loses none.
+- To find the forced nodes, it looks at rules no more times than there are nodes and inputs, in any order of the nodes.
 - Counts are labeled exact just when the budget covers every starting state. They then add up, with the undecided ones, to the number of starting states. In a sample, they add up with the unfinished runs to the number of runs.
 
 Of a complete report:
@@ -199,7 +200,7 @@ The same goes for a complete forecast, whose patterns endings.stet checks. That 
 ## What's only tested
 - That a call returns at all, without a panic.
 - That a sample finds any pattern: the claims would let every run be unfinished. That it draws its starts and its updates evenly.
-- That every node which is forced gets fixed, and only if `fix_forced` is on.
+- That every node which is forced gets fixed, and only if `fix_forced` is on. How long that takes, on networks of up to 100,000 nodes in three orders.
 - Where a route starts, and that a complete report's is a shortest one. The order of patterns and of a cycle's states.
 - `Node.tabulate`, which networks are refused, a report's `names`, the helpers that read a report, and the text of reports, comparisons and errors.
 - That a forecast's ranges get narrow within the limit, and that a lone pattern's chance is exactly 1. The claims would let every range be from 0 to 1, so long as the forecast said that they were wide.
