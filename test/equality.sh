@@ -39,4 +39,11 @@ expect ranking(a_on).with_margin(5) != ranking(a_on).with_margin(6)
 fn main() {}
 END
 
+# Every type that the package offers has to be comparable, including any that's added later. Node
+# and Network are left out, since they're not answers, and their insides are private.
+types=$(sed -n 's/^pub type \([A-Za-z0-9]*\).*/\1/p' "$package/settle.stet" | grep -vx -e Node -e Network)
+for type in $types; do
+  echo "test \"a caller can compare a $type\" { expect List<settle.$type>().all(one => one == one) }"
+done >> src/main.stet
+
 stet test src/main.stet
