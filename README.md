@@ -131,6 +131,9 @@ You get a `RankingWithMargin`, which has the `margin`, and the same `baseline` a
 
 Nothing is forecast again, since the ranking's forecasts move to the result. To keep the ranking and try another margin, write `(copy ranking).with_margin(5)`, which takes as much memory again.
 
+## Comparing answers
+`==` works on reports, comparisons, forecasts, chances and rankings, with or without a margin. Two are equal just when all their parts are. So two ranges need exactly the same ends, and it isn't enough that they print alike.
+
 ## What's proved
 ### Exploring and comparing
 These hold whenever `explore`, `try_holds` or `try_every_hold` returns, for a network of any size. The main claims are in exploring.stet and effects.stet, and the functions that you import are proved to give the same answers. A starting state is one in which the report's `fixed` nodes have their values, so by default the counts leave out every other state.
@@ -207,6 +210,7 @@ The same goes for a complete forecast, whose patterns endings.stet checks. That 
 - That a forecast is complete only if its states fit the budget, the number of states that it gives, and that its routes are shortest ones.
 - That a sampled forecast finds any pattern, draws its starts and updates evenly, and counts each run for the pattern that it ended in.
 - The order of a forecast's patterns, and of holds that tie or have too few runs among themselves.
+- That a caller can compare answers with `==`.
 - `low()`, `high()` and `fraction()`, which node an error names, which margins are refused, and the rest of the text of forecasts and rankings.
 
 The tests compare the package with a plain model on random networks of up to 11 nodes, with figures worked out by hand for samples and for patterns of up to 65,536 states, and with published results for the cell cycles of yeast and mammals. Forecasts and rankings are compared with the model's chances on random networks of up to 6 nodes, and with chances worked out by hand for networks of up to 2,000.

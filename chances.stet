@@ -7,6 +7,9 @@ pub type Parts = Int where 0 <= it <= whole
 // The true chance is between `low()` and `high()`, or is one of them.
 pub type Range { internal readonly least: Parts, internal readonly most: Parts } where least <= most
 
+// Without this, callers couldn't compare anything that has a chance in it.
+pub Range is Equal
+
 pub fn Range.low(self) -> F64 { F64(@least) / F64(whole) }
 pub fn Range.high(self) -> F64 { F64(@most) / F64(whole) }
 

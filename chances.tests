@@ -27,6 +27,11 @@ test "a wide range is shown by its ends, rounded outward" {
   expect "{between(0, 1_000_000)}" == "0.0% to 100.0%"
 }
 
+test "two ranges are equal just if both their ends are" {
+  expect between(1, 3) == between(1, 3)
+  expect between(1, 3) != between(2, 3) and between(1, 3) != between(1, 2)
+}
+
 test "a share says that it's sampled" {
   expect "{Chance.sampled(Share { count: 2_000, runs: 3_000 })}"
     == "66.7% (2,000 of 3,000 sampled runs)"
