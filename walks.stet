@@ -32,6 +32,7 @@ pub fn sample(
   // A walk gets half of what's left, so that one huge pattern can't hide all the others. It never
   // gets less than a finished one has needed, or the last few would drag every share down.
   while budget - sample.explored >= longest {
+    // Each run so far is counted once, for a pattern or as unfinished.
     invariant findings.sum(finding => finding.count) + sample.unfinished == sample.runs
 
     // `known` has just the states of the patterns found so far, so none is listed twice.

@@ -59,9 +59,6 @@ proof fn finds_patterns(
   claim are_all_found(region.dynamics, region.start, ranked)
 
   dynamics = region.dynamics
-  prove every state in region.states {
-    any finding in found { leads_to(dynamics, state, finding.entry(dynamics)) }
-  }
 
   prove every first: State {
     every state: State {

@@ -235,17 +235,8 @@ proof fn goes_on(
   reach.leads_to_itself(dynamics, next)
   prove every i, number in path + [count] {
     more[number] == dynamics.end_of(more[0], (turns + [turn])[..i])
-  } by {
-    if i < path.size { prove (turns + [turn])[..i] == turns[..i] }
   }
 
-  prove every ancestor in path {
-    every child in ancestor + 1..more.size { has_parent(dynamics, more, ancestor, child) }
-  } by {
-    if child < count { prove has_parent(dynamics, seen, ancestor, child) }
-  }
-
-  prove every number in 0..count { is_on(path + [count], number) == is_on(path, number) }
   prove every number in 0..count {
     every other_turn in 0..dynamics.rules.size {
       if not is_on(path, number) {
