@@ -107,7 +107,7 @@ A `Goal` names the nodes that should end `on` or `off`, and a pattern meets it i
 
 The baseline and each of the `holds` has its `forecast`, and its `chance` of meeting the goal. Holds are listed by their *figures*, highest first. Ties stay in the order tried. Holds with too few runs to tell come after all the others, also in the order tried. A hold's `shift` is `:raises` or `:lowers` if its range lies wholly above or below the baseline's. Otherwise, and always if either is a sample, it's `:no_difference_shown`.
 
-A figure is the middle of the range, or the share, to the nearest 0.1%. But if a range is at most 0.0001 wide and includes a point halfway between two tenths of a percent, its figure is the upper tenth. So 15/16 is always 93.8%, and a chance that's just under halfway may be rounded up too. Such a narrow range is printed as its figure, in a forecast as well.
+A figure is the middle of the range, or the share, to the nearest 0.1%. But if a range is at most 0.0001 wide and includes a point halfway between two tenths of a percent, its figure is the upper tenth. So 15/16 is 93.8%, and a chance that's just under halfway may be rounded up too. Such a narrow range prints as its figure, in a forecast as well.
 
 ### Giving a margin
 To mark only the differences that are worth an experiment, call `with_margin` on the ranking from either function. With the start above:
@@ -143,7 +143,7 @@ Of every report:
 - A held node has its held value in every state of every pattern and route.
 - A route takes only allowed updates, and ends in its pattern.
 - Once the fixed nodes have their values, no update changes them, and every final pattern has those values. So fixing forced nodes loses none.
-- To find the forced nodes, it looks at rules no more times than there are nodes and inputs, in any order of the nodes.
+- To find the forced nodes, it checks what a rule can give at most twice for each node and each input, whatever the order of the nodes.
 - Counts are labeled exact just when the budget covers every starting state. They then add up, with the undecided ones, to the number of starting states. In a sample, they add up with the unfinished runs to the number of runs.
 
 Of a complete report:
@@ -209,7 +209,7 @@ The same goes for a complete forecast, whose patterns endings.stet checks. That 
 - That a forecast's ranges get narrow within the limit, and that a lone pattern's chance is exactly 1. The claims would let every range be from 0 to 1, so long as the forecast said that they were wide.
 - That a forecast is complete only if its states fit the budget, the number of states that it gives, and that its routes are shortest ones.
 - That a sampled forecast finds any pattern, draws its starts and updates evenly, and counts each run for the pattern that it ended in.
-- The order of a forecast's patterns, and of holds that tie or have too few runs among themselves.
+- The order of a forecast's patterns, of holds that tie, and among holds that have too few runs.
 - That a caller can compare answers with `==`.
 - `low()`, `high()` and `fraction()`, which node an error names, which margins are refused, and the rest of the text of forecasts and rankings.
 

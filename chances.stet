@@ -14,7 +14,11 @@ pub fn Range.low(self) -> F64 { F64(@least) / F64(whole) }
 pub fn Range.high(self) -> F64 { F64(@most) / F64(whole) }
 
 // Whether it's at most 0.0001 wide.
-pub fn Range.is_narrow(self) -> Bool { @most - @least <= whole / 10_000 }
+pub fn Range.is_narrow(self) -> Bool {
+  claim result == (10_000 * (@most - @least) <= whole)
+
+  @most - @least <= whole / 10_000
+}
 
 // The middle of the range, to the nearest thousandth. A narrow range that includes a point halfway
 // between two thousandths gets the upper one.
@@ -76,6 +80,9 @@ internal fn Chance.amount(self) -> Size {
 
 // The thousandths that holds are ranked by, or none for a share of too few runs.
 internal fn Chance.figure(self) -> Int? {
+  claim if self is :range(range) { result == range.figure() }
+  claim if self is :sampled(share) { result == share.figure() }
+
   match self {
     :range(range) => range.figure()
     :sampled(share) => share.figure()
