@@ -92,3 +92,23 @@ test "a large pattern is lost and another gained if a hold stops one other node"
   expect effect.report.patterns.map(pattern => pattern.states.size) == [1_024]
   expect effect.verdict == :changed and effect.lost == [0] and effect.gained == [0]
 }
+
+test "a hold that only reverses a cycle changes nothing" {
+  network = Network.new([
+    Node.truth_table("s", [], [true]),
+    Node.tabulate("a", ["s", "b"], on => on[0] != on[1]),
+    Node.tabulate("b", ["s", "a"], on => on[0] == on[1]),
+  ])
+
+  comparison = settle.try_holds(network, Options { update: :together }, [Hold.off("s")])
+  effect = comparison.effects[0]
+  expect comparison.baseline.patterns.map(pattern => digits(pattern.states)) == ["101 100 110 111"]
+  expect effect.report.patterns.map(pattern => digits(pattern.states)) == ["010 000 001 011"]
+  expect effect.lost.is_empty() and effect.gained.is_empty()
+  expect "{comparison}" == "Holding s off: unchanged"
+}
+
+test "a comparison of no holds has no effects, and no text" {
+  comparison = settle.try_holds(toggle(), Options { update: :one_at_a_time }, [])
+  expect comparison.effects.is_empty() and "{comparison}" == ""
+}

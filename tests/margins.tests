@@ -3,7 +3,7 @@
 import settle {
   Goal, Hold, Margin, Network, Node, Options, RankedHold, Ranking, Shift, Start, Update,
 }
-import ./examples { fading, race, toggle }
+import ./examples { fading, race, switches, toggle }
 import ./forecasts { all_off, any_model, is_about, one_at_a_time }
 import ./rankings { SmallBudget, figure, p_on, race_and_latch }
 import ./wandering { first_on, tug_of_war }
@@ -161,4 +161,26 @@ test "every margin agrees with the model" (seed: Int, update: Update, budget: Sm
       if shift is :lowers { expect true_gains[at] <= 0.11 - F64(margin) }
     }
   }
+}
+
+test "a sample that has a figure shows no difference from a range" {
+  // With s held on, the start reaches 2,048 states, and each run costs 12.
+  copiers = List.filled_by(11, at => Node.threshold("c{at + 1}", [("s", 1)], 1))
+  (network, goal) = (Network.new(switches(["s"]) + copiers), Goal { on: ["c1"] })
+  options = Options { ..one_at_a_time, budget: 2_000 }
+  expect "{settle.rank_holds(network, options, all_off, goal, [Hold.on("s")]).with_margin(5)}"
+    == """
+      Chance of the goal with no hold added: exactly 0%
+      Holding s on: 100.0% (166 of 166 sampled runs), no difference shown
+      - A sample of 166 runs (0 unfinished). Patterns may be missing.
+      Margin: 5 percentage points.
+      """
+}
+
+test "a ranking with no holds to try has just its baseline and its margin" {
+  ranking = settle.rank_every_hold(toggle(), one_at_a_time, all_off, Goal { on: ["a"], off: ["b"] })
+  expect "{ranking.with_margin(5)}" == """
+    Chance of the goal with no hold added: 50.0%
+    Margin: 5 percentage points.
+    """
 }

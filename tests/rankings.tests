@@ -39,6 +39,18 @@ test "holds are listed highest first, and ties stay in the order tried" {
     """
 }
 
+test "a hold that's listed twice is ranked twice" {
+  (start, goal) = (Start { on: ["a"], rest: :unknown }, Goal { on: ["a"] })
+  holds = [Hold.on("b"), Hold.off("b"), Hold.on("b"), Hold.off("b")]
+  expect "{settle.rank_holds(toggle(), one_at_a_time, start, goal, holds)}" == """
+    Chance of the goal with no hold added: 75.0%
+    Holding b off: exactly 100%, raises
+    Holding b off: exactly 100%, raises
+    Holding b on: exactly 0%, lowers
+    Holding b on: exactly 0%, lowers
+    """
+}
+
 test "a cycle in which the goal's node varies doesn't meet it" {
   ranking = settle.rank_every_hold(toggle(), together, all_off, Goal { on: ["a"] })
   expect is_about(ranking.baseline.chance, 0.0)
@@ -93,8 +105,9 @@ test "every hold leaves out the nodes that are held or in the goal" {
   expect ranking.holds.map(entry => entry.hold) == [Hold.off("z"), Hold.on("z")]
 }
 
-fn refusal(start: Start, goal: Goal, holds: [Hold]) -> Text {
-  options = Options { ..together, holds: [Hold.on("b")] }
+const b_on = Options { ..together, holds: [Hold.on("b")] }
+
+fn refusal(start: Start, goal: Goal, holds: [Hold], options: Options = b_on) -> Text {
   "{settle.rank_holds(toggle(), options, start, goal, holds)}" catch e { "{e}" }
 }
 
@@ -109,6 +122,16 @@ test "a bad start, goal or hold fails with an error that names the node" {
     == "the start names c, which isn't a node"
   expect refusal(all_off, Goal {}, [Hold.on("c")]) == "can't hold c, which isn't a node"
   expect refusal(all_off, Goal {}, [Hold.off("b")]) == "can't hold b both on and off"
+}
+
+test "mistakes are reported in order: the goal, the options, the start and then a listed hold" {
+  (goal, options) = (Goal { on: ["y"] }, Options { ..one_at_a_time, holds: [Hold.on("z")] })
+  (start, holds) = (Start { on: ["x"], rest: :off }, [Hold.on("w")])
+  a_on = Goal { on: ["a"] }
+  expect refusal(start, goal, holds, options) == "the goal names y, which isn't a node"
+  expect refusal(start, a_on, holds, options) == "can't hold z, which isn't a node"
+  expect refusal(start, a_on, holds, one_at_a_time) == "the start names x, which isn't a node"
+  expect refusal(all_off, a_on, holds, one_at_a_time) == "can't hold w, which isn't a node"
 }
 
 // A narrow range's figure, in tenths of a percent.

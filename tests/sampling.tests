@@ -1,5 +1,5 @@
-import settle { Network, Node, Options, Sample, Update }
-import ./examples { mammal, ring, toggle, yeast }
+import settle { Network, Node, Options, Sample, Start, Update }
+import ./examples { fading, mammal, ring, toggle, yeast }
 
 test "a count is exact with a budget of every state, and sampled with one less" {
   enough = settle.explore(mammal(), Options { update: :together, budget: 1024 })
@@ -51,4 +51,20 @@ test "a budget too small to finish a run reports no pattern" {
   report = settle.explore(ring(3), Options { update: :one_at_a_time, budget: 1 })
   expect report.patterns.is_empty()
   expect report.coverage == :sample(Sample { runs: 1, unfinished: 1, explored: 1 })
+}
+
+test "one seed gives each kind of sample its own runs" {
+  sides = [Node.threshold("a", [("b", -1)], 0), Node.threshold("b", [("a", -1)], 0)]
+  network = Network.new(sides + fading(20))
+  options = Options { update: :one_at_a_time, budget: 2_000, fix_forced: false, seed: 7 }
+  expect "{settle.explore(network, options)}" == """
+    A sample of 178 runs (5 unfinished). Patterns may be missing.
+    - 89 sampled runs: steady with b on
+    - 84 sampled runs: steady with a on
+    """
+  expect "{settle.forecast(network, options, Start { rest: :unknown })}" == """
+    A sample of 173 runs (0 unfinished). Patterns may be missing.
+    - 51.4% (89 of 173 sampled runs): steady with b on
+    - 48.6% (84 of 173 sampled runs): steady with a on
+    """
 }
