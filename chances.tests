@@ -4,7 +4,7 @@ fn between(low: Int, high: Int) -> Chance {
   :range(Range { least: parts[0], most: parts[1] })
 }
 
-test "a narrow range is shown by its middle, and only a certainty as 0% or 100%" {
+test "a narrow range is shown by its figure, and only a certainty as 0% or 100%" {
   expect "{between(333_300, 333_390)}" == "33.3%"
   expect "{between(62_500, 62_500)}" == "6.3%"
   expect "{between(0, 0)}" == "exactly 0%"

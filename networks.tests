@@ -62,10 +62,10 @@ test "a network with a mistake is refused" {
 
 test "a table with too many inputs to count its rows is refused" {
   names = List.filled_by(64, i => "n{i}")
-  wide = Node.truth_table("wide", names.map(name => name[..]), [true])
+  huge = Node.truth_table("huge", names.map(name => name[..]), [true])
   expect Network.new(
-    names.map(name => Node.threshold(name, [], 0)) + [wide]
-  ) fails :wrong_table_size(TableSize { node: "wide", inputs: 64, outputs: 1 })
+    names.map(name => Node.threshold(name, [], 0)) + [huge]
+  ) fails :wrong_table_size(TableSize { node: "huge", inputs: 64, outputs: 1 })
 }
 
 test "a state's nodes can be named" {

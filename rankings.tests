@@ -23,7 +23,11 @@ test "a narrow range goes by its end too, if the other is wide" {
 }
 
 test "a share shows no difference from a range, on either side" {
-  share = Chance.sampled(Share { count: 9, runs: 10 })
-  expect shift_by_margin(share, between(0, 0), 5) == :no_difference_shown
-  expect shift_by_margin(between(0, 0), share, 5) == :no_difference_shown
+  // A share of fewer runs has no figure, so it would pass even if a margin went by figures alone.
+  share = Chance.sampled(Share { count: 90, runs: 100 })
+  expect share.figure() == 900
+
+  range = each(between(0, 0), between(100, 100), between(10, 50))
+  expect shift_by_margin(share, range, 5) == :no_difference_shown
+  expect shift_by_margin(range, share, 5) == :no_difference_shown
 }

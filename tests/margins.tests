@@ -18,7 +18,7 @@ pub fn marks(holds: [RankedHold]) -> Text {
     .join(", ")
 }
 
-test "a wider margin marks fewer holds, in the same order" {
+test "a larger margin marks fewer holds, in the same order" {
   ranking = settle.rank_every_hold(race_and_latch(), one_at_a_time, all_off, p_on)
   expect marks(ranking.with_margin(33).holds)
     == "x on raises, q off raises, z off -, z on -, x off lowers, q on lowers"

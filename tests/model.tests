@@ -21,7 +21,7 @@ pub fn Model.random(seed: Int, update: Update) -> Model {
 
 // Makes a network of 7 to 11 nodes. Few are held, and each has several inputs, so that most are
 // left free.
-pub fn Model.random_wide(seed: Int, update: Update) -> Model {
+pub fn Model.random_larger(seed: Int, update: Update) -> Model {
   var rng = random.new(seed)
   size = rng.between(7, 11)
   parts = List.filled_by(size, _ => random_part(edit rng, size, fewest_inputs: 2))

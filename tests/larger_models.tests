@@ -48,7 +48,7 @@ test "a complete report has each final pattern once, with its own starts and a s
   fix_forced: Bool,
 ) {
   set_time_limit(120s)
-  model = Model.random_wide(seed, update)
+  model = Model.random_larger(seed, update)
   arrows = arrows_of(model)
   report = settle.explore(model.network(), Options { ..model.options(), fix_forced })
   basins = report.patterns.map(pattern => checked_basin(arrows, pattern))
@@ -68,7 +68,7 @@ test "a complete report has each final pattern once, with its own starts and a s
 
 test "a sample has only final patterns, and none twice" (seed: Int, update: Update) {
   set_time_limit(120s)
-  model = Model.random_wide(seed, update)
+  model = Model.random_larger(seed, update)
   arrows = arrows_of(model)
   budget = max(arrows.forward.size - 1, 1)
   report =
