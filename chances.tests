@@ -1,35 +1,32 @@
-// The range between two numbers of millionths.
-fn between(low: Int, high: Int) -> Chance {
-  parts = [low, high].map(millionths => Parts(i128(millionths) * whole / 1_000_000))
-  :range(Range { least: parts[0], most: parts[1] })
-}
+import ./inner_helpers { between_millionths }
 
 test "a narrow range is shown by its figure, and only a certainty as 0% or 100%" {
-  expect "{between(333_300, 333_390)}" == "33.3%"
-  expect "{between(62_500, 62_500)}" == "6.3%"
-  expect "{between(0, 0)}" == "exactly 0%"
-  expect "{between(0, 1)}" == "under 0.1%"
-  expect "{between(999_999, 1_000_000)}" == "over 99.9%"
-  expect "{between(1_000_000, 1_000_000)}" == "exactly 100%"
+  expect "{between_millionths(333_300, 333_390)}" == "33.3%"
+  expect "{between_millionths(62_500, 62_500)}" == "6.3%"
+  expect "{between_millionths(0, 0)}" == "exactly 0%"
+  expect "{between_millionths(0, 1)}" == "under 0.1%"
+  expect "{between_millionths(999_999, 1_000_000)}" == "over 99.9%"
+  expect "{between_millionths(1_000_000, 1_000_000)}" == "exactly 100%"
 }
 
 test "a narrow range that includes a halfway point is rounded up, and a wide one isn't" {
-  expect "{between(62_410, 62_500)}" == "6.3%"
-  expect "{between(62_410, 62_499)}" == "6.2%"
-  expect "{between(420, 510)}" == "0.1%"
-  expect "{between(999_420, 999_510)}" == "over 99.9%"
-  expect between(62_399, 62_500).figure() == 62
+  expect "{between_millionths(62_410, 62_500)}" == "6.3%"
+  expect "{between_millionths(62_410, 62_499)}" == "6.2%"
+  expect "{between_millionths(420, 510)}" == "0.1%"
+  expect "{between_millionths(999_420, 999_510)}" == "over 99.9%"
+  expect between_millionths(62_399, 62_500).figure() == 62
 }
 
 test "a wide range is shown by its ends, rounded outward" {
-  expect "{between(123_900, 456_100)}" == "12.3% to 45.7%"
-  expect "{between(500_000, 500_101)}" == "50.0% to 50.1%"
-  expect "{between(0, 1_000_000)}" == "0.0% to 100.0%"
+  expect "{between_millionths(123_900, 456_100)}" == "12.3% to 45.7%"
+  expect "{between_millionths(500_000, 500_101)}" == "50.0% to 50.1%"
+  expect "{between_millionths(0, 1_000_000)}" == "0.0% to 100.0%"
 }
 
 test "two ranges are equal just if both their ends are" {
-  expect between(1, 3) == between(1, 3)
-  expect between(1, 3) != between(2, 3) and between(1, 3) != between(1, 2)
+  expect between_millionths(1, 3) == between_millionths(1, 3)
+  expect between_millionths(1, 3) != between_millionths(2, 3)
+    and between_millionths(1, 3) != between_millionths(1, 2)
 }
 
 test "a share says that it's sampled" {

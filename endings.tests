@@ -1,10 +1,11 @@
 import ./dynamics { Dynamics, Update }
+import ./inner_helpers { dynamics_of }
 import ./tests/examples { toggle }
 import ./tests/model { Model }
 
 test "a state is decided just if the model gives it one ending" (seed: Int, update: Update) {
   model = Model.random(seed, update)
-  dynamics = Dynamics.new(model.network(), model.options().holds, update)
+  dynamics = dynamics_of(model)
   region = Region.within(64, dynamics, model.held) else panic("it has room")
   endings = Endings.of(region)
   patterns = endings.entries.map(entry => dynamics.reachable(region.states[entry]).sorted())

@@ -1,4 +1,4 @@
-import ./dynamics { Dynamics }
+import ./inner_helpers { dynamics_of }
 import ./tests/model { Model }
 
 type Few = Int where 0 <= it <= 40
@@ -6,7 +6,7 @@ type Few = Int where 0 <= it <= 40
 // Returns each pattern's lower bound, with the model's chance for it.
 fn bounds_and_chances(seed: Int, effort: Effort) -> List<(F64, F64)> {
   model = Model.random_restless(seed)
-  dynamics = Dynamics.new(model.network(), model.options().holds, model.update)
+  dynamics = dynamics_of(model)
   (start, starts) = model.random_start(seed)
   region =
     Region.within(128, dynamics, start.values(model.network(), dynamics)) else panic("it has room")

@@ -1,9 +1,10 @@
 import ./dynamics { Update }
+import ./inner_helpers { dynamics_of }
 import ./tests/model { Model }
 
 test "a region has what the model can reach, if the budget allows" (seed: Int, update: Update) {
   model = Model.random(seed, update)
-  dynamics = Dynamics.new(model.network(), model.options().holds, update)
+  dynamics = dynamics_of(model)
   (start, starts) = model.random_start(seed)
   values = start.values(model.network(), dynamics)
   distances = model.distances(starts)

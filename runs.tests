@@ -1,9 +1,10 @@
-import ./tests/model { Model, states_with }
 import ./dynamics { Update }
+import ./inner_helpers { dynamics_of }
+import ./tests/model { Model, states_with }
 
 test "a run from any state ends in a pattern that the model allows" (seed: Int, update: Update) {
   model = Model.random(seed, update)
-  dynamics = Dynamics.new(model.network(), model.options().holds, update)
+  dynamics = dynamics_of(model)
   var rng = random.new(seed)
   for start, patterns in model.endings() {
     :arrived(arrival) = run(dynamics, start, 64, Map(), edit rng).ending else panic("it has room")
@@ -21,7 +22,7 @@ fn trail(model: Model, start: State) -> List<State> {
 
 test "a run counts each state that it's in, up to a known pattern or its limit" (seed: Int) {
   model = Model.random(seed, :together)
-  dynamics = Dynamics.new(model.network(), model.options().holds, :together)
+  dynamics = dynamics_of(model)
   var rng = random.new(seed), known = Map<State, Size>()
   for number, states in model.patterns().keys() {
     for state in states { known[state] = number }

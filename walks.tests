@@ -1,11 +1,12 @@
 import ./dynamics { Update }
+import ./inner_helpers { dynamics_of }
 import ./tests/model { Model }
 
 type Limit = Int where 1 <= it <= 300
 
 test "a sample finds only what its start can reach" (seed: Int, update: Update, budget: Limit) {
   model = Model.random(seed, update)
-  dynamics = Dynamics.new(model.network(), model.options().holds, update)
+  dynamics = dynamics_of(model)
   (start, starts) = model.random_start(seed)
   (findings, totals) = sample(dynamics, start.values(model.network(), dynamics), budget, seed)
   expect totals.explored <= budget and totals.runs >= 1
@@ -27,7 +28,7 @@ test "a sample finds only what its start can reach" (seed: Int, update: Update, 
 test "a sample's shares are the chances under plain random updates" {
   seed = each(0..30)
   model = if seed < 20 { Model.random_restless(seed) } else { Model.random(seed, :one_at_a_time) }
-  dynamics = Dynamics.new(model.network(), model.options().holds, model.update)
+  dynamics = dynamics_of(model)
   (start, starts) = model.random_start(seed)
   (findings, totals) = sample(dynamics, start.values(model.network(), dynamics), 100_000, seed)
   expect totals.runs >= 300 and totals.unfinished <= 3

@@ -1,5 +1,6 @@
 import settle { Complete, Hold, Network, Node, Options, Update }
-import ./examples { digits, mammal, ring, toggle, yeast }
+import ./examples { mammal, ring, toggle, yeast }
+import ./helpers { digits }
 
 test "a toggle that updates together has two steady states and a cycle" {
   report = settle.explore(toggle(), Options { update: :together })

@@ -1,5 +1,6 @@
 import settle { Hold, Network, Node, Options, Update }
-import ./examples { digits, flippers, mammal, ring, toggle }
+import ./examples { flippers, mammal, ring, toggle }
+import ./helpers { digits }
 import ./model { Model }
 
 // The lamp shows the switch, and nothing depends on the lamp.

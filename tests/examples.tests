@@ -1,11 +1,6 @@
-// Networks that the tests share.
+// Networks that the tests share, with the starts and goals that go with them.
 
-import settle { Network, Node, State }
-
-// Writes states as in "01 10".
-pub fn digits(states: [State]) -> Text {
-  states.map(state => state.map(is_on => if is_on { "1" } else { "0" }).join("")).join(" ")
-}
+import settle { Goal, Network, Node, Start }
 
 // Each of the two nodes turns the other off.
 pub fn toggle() -> Network {
@@ -41,6 +36,29 @@ pub fn race() -> List<Node> {
     Node.tabulate("p", ["p", "x", "q"], on => on[0] or (on[1] and not on[2])),
     Node.tabulate("q", ["q", "x", "p"], on => on[0] or (not on[1] and not on[2])),
   ]
+}
+
+// The race, and a switch that has nothing to do with it.
+pub fn race_and_switch() -> Network { Network.new(race() + switches(["z"])) }
+
+pub const p_on = Goal { on: ["p"] }
+
+// A line whose first nodes are on. The edge moves either way with the same chance, until the line
+// is all on or all off. With k of n nodes on, the chance of all on is k / n.
+pub fn tug_of_war(size: Size) -> Network {
+  Network.new(List.filled_by(size, at => {
+    (left, own, right) = ("n{at - 1}", "n{at}", "n{at + 1}")
+    if at == 0 {
+      return Node.tabulate(own, [own, right], on => on[0] and on[1])
+    }
+
+    if at == size - 1 { return Node.tabulate(own, [left, own], on => on[0] or on[1]) }
+    Node.tabulate(own, [left, own, right], on => on[1] != (on[0] and not on[2]))
+  }))
+}
+
+pub fn first_on(count: Size) -> Start {
+  Start { on: List.filled_by(count, at => "n{at}"), rest: :off }
 }
 
 // The cell cycle of budding yeast, from Li, Long, Lu, Ouyang and Tang (PNAS, 2004). The nodes that

@@ -2,10 +2,8 @@
 
 import settle { Budget, Goal, Hold, Network, Node, Options, Ranking, Share, Start }
 import ./examples { fading, switches }
-import ./forecasts { one_at_a_time }
-import ./margins { marks }
+import ./helpers { all_unknown, marks, one_at_a_time }
 
-const unknown = Start { rest: :unknown }
 const g_on = Goal { on: ["g"] }
 
 // g copies the switch s. The other nodes make a large pattern, which is costly for a run to find.
@@ -16,7 +14,7 @@ fn copier_with(others: [Node]) -> Network {
 test "a hold with too few runs has no figure, and comes after one that has" {
   gated = List.filled_by(15, at => Node.threshold("n{at}", [("s", 1), ("n{at}", -1)], 1))
   holds = [Hold.on("s"), Hold.off("s")]
-  expect "{settle.rank_holds(copier_with(gated), one_at_a_time, unknown, g_on, holds)}" == """
+  expect "{settle.rank_holds(copier_with(gated), one_at_a_time, all_unknown, g_on, holds)}" == """
     Chance of the goal with no hold added: too few runs to tell (0 of 20 sampled runs)
     - A sample of 20 runs (12 unfinished). Patterns may be missing.
     Holding s off: 0.0% (0 of 5,252 sampled runs), no difference shown
@@ -28,14 +26,14 @@ test "a hold with too few runs has no figure, and comes after one that has" {
 
 test "two runs give no figure for a goal or a pattern, and a larger budget does" {
   network = copier_with(List.filled_by(14, at => Node.threshold("n{at}", [("n{at}", -1)], 0)))
-  baseline = settle.rank_holds(network, one_at_a_time, unknown, g_on, []).baseline
+  baseline = settle.rank_holds(network, one_at_a_time, all_unknown, g_on, []).baseline
   expect "{baseline.chance}" == "too few runs to tell (0 of 2 sampled runs)"
   expect baseline.forecast.patterns.size == 1
   expect "{baseline.forecast}".lines()[1]
     .starts_with("- too few runs to tell (1 of 2 sampled runs): cycles through 16,384 states")
 
   larger = Options { ..one_at_a_time, budget: 200_000 }
-  expect "{settle.rank_holds(network, larger, unknown, g_on, []).baseline.chance}"
+  expect "{settle.rank_holds(network, larger, all_unknown, g_on, []).baseline.chance}"
     == "50.4% (344 of 683 sampled runs)"
 }
 

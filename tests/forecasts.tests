@@ -1,19 +1,9 @@
 // Forecasts whose chances can be worked out by hand, and a comparison with the model.
 
 import settle { Chance, Forecast, Hold, Network, Node, Options, Reached, Start, StartError, Update }
-import ./examples { digits, fading, race, toggle }
+import ./examples { fading, race, toggle }
+import ./helpers { all_off, digits, is_about, one_at_a_time, together }
 import ./model { Model }
-
-pub const one_at_a_time = Options { update: :one_at_a_time }
-pub const together = Options { update: :together }
-pub const all_off = Start { rest: :off }
-
-// Whether the chance is a narrow range that holds the truth. A truth of 0 or 1 has to be exact.
-pub fn is_about(chance: Chance, truth: F64) -> Bool {
-  :range(range) = chance else return false
-  widest = if truth == 0.0 or truth == 1.0 { 0.0 } else { 0.0001 }
-  range.low() <= truth <= range.high() and range.high() - range.low() <= widest
-}
 
 // Expects a complete forecast of just these patterns, in this order.
 fn expect_patterns(forecast: Forecast, patterns: [(Str, F64)]) {
@@ -117,13 +107,8 @@ test "a network with no nodes ends in its one state" {
   expect_patterns(settle.forecast(Network.new([]), one_at_a_time, all_off), [("", 1.0)])
 }
 
-// A third of these go round in loops.
-pub fn any_model(seed: Int, update: Update) -> Model {
-  if seed % 3 == 0 { Model.random_restless(seed) } else { Model.random(seed, update) }
-}
-
 test "a complete forecast agrees with the model" (seed: Int, update: Update, fix_forced: Bool) {
-  model = any_model(seed, update)
+  model = Model.random_mixed(seed, update)
   (start, starts) = model.random_start(seed)
   (chances, distances) = (model.chances(starts), model.distances(starts))
   options = Options { ..model.options(), budget: distances.size, fix_forced }
@@ -150,7 +135,7 @@ test "a complete forecast agrees with the model" (seed: Int, update: Update, fix
 }
 
 test "one state over the budget makes a sample" (seed: Int, update: Update) {
-  model = any_model(seed, update)
+  model = Model.random_mixed(seed, update)
   (start, starts) = model.random_start(seed)
   budget = model.distances(starts).size - 1
   if budget == 0 { return }

@@ -2,7 +2,7 @@
 
 import settle { Goal, Hold, Network, Node, Start }
 import ./examples { switches }
-import ./forecasts { one_at_a_time }
+import ./helpers { one_at_a_time }
 
 const g_on = Goal { on: ["g"] }
 

@@ -3,23 +3,12 @@
 import settle {
   Goal, Hold, Margin, Network, Node, Options, RankedHold, Ranking, Shift, Start, Update,
 }
-import ./examples { fading, race, switches, toggle }
-import ./forecasts { all_off, any_model, is_about, one_at_a_time }
-import ./rankings { SmallBudget, figure, p_on, race_and_latch }
-import ./wandering { first_on, tug_of_war }
-
-// Writes each hold and its shift, as in "x on raises, z off -".
-pub fn marks(holds: [RankedHold]) -> Text {
-  holds
-    .map(entry => match entry.shift {
-      :no_difference_shown => "{entry.hold} -"
-      else => "{entry.hold} {entry.shift.name}"
-    })
-    .join(", ")
-}
+import ./examples { fading, first_on, p_on, race, race_and_switch, switches, toggle, tug_of_war }
+import ./helpers { SmallBudget, all_off, figure, is_about, marks, one_at_a_time }
+import ./model { Model }
 
 test "a larger margin marks fewer holds, in the same order" {
-  ranking = settle.rank_every_hold(race_and_latch(), one_at_a_time, all_off, p_on)
+  ranking = settle.rank_every_hold(race_and_switch(), one_at_a_time, all_off, p_on)
   expect marks(ranking.with_margin(33).holds)
     == "x on raises, q off raises, z off -, z on -, x off lowers, q on lowers"
   expect marks(ranking.with_margin(each(34, 66)).holds)
@@ -130,7 +119,7 @@ test "a caller can still take a ranking apart by its two fields" {
 }
 
 test "every margin agrees with the model" (seed: Int, update: Update, budget: SmallBudget) {
-  model = any_model(seed, update)
+  model = Model.random_mixed(seed, update)
   (start, starts) = model.random_start(seed)
   options = Options { ..model.options(), budget, seed }
   ranking = settle.rank_every_hold(model.network(), options, start, Goal { on: ["n0"] })

@@ -49,6 +49,11 @@ pub fn Model.random_restless(seed: Int) -> Model {
   Model { parts, held, update: :one_at_a_time }
 }
 
+// Makes a network of up to six nodes. A third of these are restless, whatever `update` says.
+pub fn Model.random_mixed(seed: Int, update: Update) -> Model {
+  if seed % 3 == 0 { Model.random_restless(seed) } else { Model.random(seed, update) }
+}
+
 fn random_part(edit rng: Rng, size: Size, fewest_inputs: Size) -> Part {
   inputs = rng.sample(List<Size>.filled_by(size, node => node), rng.between(fewest_inputs, 4))
   if rng.chance(0.5) {

@@ -3,12 +3,9 @@ import settle {
   Goal, GoalError, Hold, HoldError, Network, Node, Options, Range, Ranking, Shift, Start,
   StartError, Update,
 }
-import ./examples { fading, race, toggle }
-import ./forecasts { all_off, any_model, is_about, one_at_a_time, together }
-
-pub const p_on = Goal { on: ["p"] }
-
-pub fn race_and_latch() -> Network { Network.new(race() + [Node.threshold("z", [], 0, :keep)]) }
+import ./examples { fading, p_on, race, race_and_switch, toggle }
+import ./helpers { SmallBudget, all_off, all_unknown, figure, is_about, one_at_a_time, together }
+import ./model { Model }
 
 fn expect_order(ranking: Ranking, expected: [(Hold, F64, Shift)]) {
   expect ranking.holds.map(entry => (entry.hold, entry.shift))
@@ -17,7 +14,7 @@ fn expect_order(ranking: Ranking, expected: [(Hold, F64, Shift)]) {
 }
 
 test "holds are listed highest first, and ties stay in the order tried" {
-  ranking = settle.rank_every_hold(race_and_latch(), one_at_a_time, all_off, p_on)
+  ranking = settle.rank_every_hold(race_and_switch(), one_at_a_time, all_off, p_on)
   expect is_about(ranking.baseline.chance, 1.0 / 3.0)
   expect_order(ranking, [
     (Hold.on("x"), 1.0, :raises),
@@ -64,7 +61,7 @@ test "a cycle in which the goal's node varies doesn't meet it" {
 test "a goal that every pattern meets is certain, though the patterns aren't" {
   goal = each(Goal { off: ["x"] }, Goal {})
   expect is_about(
-    settle.rank_holds(race_and_latch(), one_at_a_time, all_off, goal, []).baseline.chance,
+    settle.rank_holds(race_and_switch(), one_at_a_time, all_off, goal, []).baseline.chance,
     1.0,
   )
 }
@@ -75,7 +72,7 @@ test "chances that round to the same 0.1% are a tie, though one raises and one l
   names = List.filled_by(12, at => "n{at}")
   network = Network.new(latches + [Node.threshold("p", names.map(name => (name[..], 1)), 12)])
   holds = [Hold.off("n0"), Hold.on("n0"), Hold.on("p")]
-  expect_order(settle.rank_holds(network, together, Start { rest: :unknown }, p_on, holds), [
+  expect_order(settle.rank_holds(network, together, all_unknown, p_on, holds), [
     (Hold.on("p"), 1.0, :raises),
     (Hold.off("n0"), 0.0, :lowers),
     (Hold.on("n0"), 1.0 / 2_048.0, :raises),
@@ -101,7 +98,7 @@ test "a sample shows no difference, and says that it's one" {
 test "every hold leaves out the nodes that are held or in the goal" {
   options = Options { ..one_at_a_time, holds: [Hold.off("x")] }
   ranking =
-    settle.rank_every_hold(race_and_latch(), options, all_off, Goal { on: ["p"], off: ["q"] })
+    settle.rank_every_hold(race_and_switch(), options, all_off, Goal { on: ["p"], off: ["q"] })
   expect ranking.holds.map(entry => entry.hold) == [Hold.off("z"), Hold.on("z")]
 }
 
@@ -134,17 +131,8 @@ test "mistakes are reported in order: the goal, the options, the start and then 
   expect refusal(all_off, a_on, holds, one_at_a_time) == "can't hold w, which isn't a node"
 }
 
-// A narrow range's figure, in tenths of a percent.
-pub fn figure(range: Range) -> F64 {
-  (low, high) = (1_000.0 * range.low(), 1_000.0 * range.high())
-  halfway = low.floor() + 0.5
-  if low <= halfway <= high { halfway.ceil() } else { ((low + high) / 2.0).round() }
-}
-
-pub type SmallBudget = Int where 1 <= it <= 80
-
 test "a ranking agrees with the model" (seed: Int, update: Update, budget: SmallBudget) {
-  model = any_model(seed, update)
+  model = Model.random_mixed(seed, update)
   var rng = random.stream(seed, 2)
   (node, is_on) = (rng.below(min(model.held.size, 3)), rng.chance(0.5))
   goal = if is_on { Goal { on: ["n{node}"] } } else { Goal { off: ["n{node}"] } }

@@ -1,5 +1,6 @@
 import settle { Network, Node, Options, Sample, Start, Update }
 import ./examples { fading, mammal, ring, toggle, yeast }
+import ./helpers { all_unknown }
 
 test "a count is exact with a budget of every state, and sampled with one less" {
   enough = settle.explore(mammal(), Options { update: :together, budget: 1024 })
@@ -62,7 +63,7 @@ test "one seed gives each kind of sample its own runs" {
     - 89 sampled runs: steady with b on
     - 84 sampled runs: steady with a on
     """
-  expect "{settle.forecast(network, options, Start { rest: :unknown })}" == """
+  expect "{settle.forecast(network, options, all_unknown)}" == """
     A sample of 173 runs (0 unfinished). Patterns may be missing.
     - 51.4% (89 of 173 sampled runs): steady with b on
     - 48.6% (84 of 173 sampled runs): steady with a on

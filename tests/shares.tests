@@ -1,7 +1,8 @@
 // A sample's counts and its work, on networks where both can be worked out by hand.
 
 import settle { Network, Node, Options, Report, Sample }
-import ./examples { digits, fading }
+import ./examples { fading }
+import ./helpers { digits }
 
 fn sample_of(report: Report) -> Sample {
   :sample(sample) = report.coverage else panic("the network is over the budget")

@@ -1,8 +1,8 @@
 // Networks that wander for a long time before they end.
 
 import settle { Network, Node, Options, Reached, Sample, Share, Start }
-import ./examples { fading }
-import ./forecasts { is_about, one_at_a_time }
+import ./examples { fading, first_on, tug_of_war }
+import ./helpers { all_unknown, is_about, one_at_a_time }
 
 // The nodes flip until they're all on, when p can end it, or all off, when q can.
 fn wanderer(size: Size) -> Network {
@@ -23,24 +23,6 @@ test "a network that wanders for 100,000 updates still gets narrow ranges" {
   expect forecast.patterns.map(pattern => network.names_on(pattern.states[0])).sorted()
     == [["p"], ["q"]]
   expect forecast.patterns.all(pattern => is_about(pattern.chance, 0.5))
-}
-
-// A line whose first nodes are on. The edge moves either way with the same chance, until the line
-// is all on or all off. With k of n nodes on, the chance of all on is k / n.
-pub fn tug_of_war(size: Size) -> Network {
-  Network.new(List.filled_by(size, at => {
-    (left, own, right) = ("n{at - 1}", "n{at}", "n{at + 1}")
-    if at == 0 {
-      return Node.tabulate(own, [own, right], on => on[0] and on[1])
-    }
-
-    if at == size - 1 { return Node.tabulate(own, [left, own], on => on[0] or on[1]) }
-    Node.tabulate(own, [left, own, right], on => on[1] != (on[0] and not on[2]))
-  }))
-}
-
-pub fn first_on(count: Size) -> Start {
-  Start { on: List.filled_by(count, at => "n{at}"), rest: :off }
 }
 
 test "a long tug of war gets narrow ranges" {
@@ -86,7 +68,7 @@ test "a pattern is listed however unlikely it is" {
 test "a sample finds a pattern of thousands of states" {
   flipping = List.filled_by(12, at => Node.threshold("n{at}", [("n{at}", -1)], 0))
   network = Network.new(flipping + fading(8))
-  forecast = settle.forecast(network, one_at_a_time, Start { rest: :unknown })
+  forecast = settle.forecast(network, one_at_a_time, all_unknown)
   expect forecast.patterns.map(pattern => pattern.states.size) == [4_096]
   expect forecast.coverage is :sample(sample) and sample.runs > 1_000 and sample.unfinished == 0
 }
@@ -104,7 +86,7 @@ test "a pattern that's over the budget counts as unfinished, and doesn't hide a 
   gated = List.filled_by(40, at => Node.threshold("n{at}", [("switch", 1), ("n{at}", -1)], 1))
   network = Network.new([Node.threshold("switch", [("switch", 1)], 1)] + gated)
   options = Options { ..one_at_a_time, budget: 20_000, seed: each(0..4) }
-  forecast = settle.forecast(network, options, Start { rest: :unknown })
+  forecast = settle.forecast(network, options, all_unknown)
   :sample(sample) = forecast.coverage else panic("it doesn't fit")
   expect forecast.patterns.map(pattern => pattern.states) == [[List.filled(41, false)]]
   expect sample.unfinished > 0
