@@ -1,38 +1,32 @@
-import ./networks { Node }
-
-// Each of the two nodes turns the other off.
-fn toggle(update: Update, holds: [Hold] = []) -> Dynamics {
-  network = Network.new([Node.threshold("a", [("b", -1)], 0), Node.threshold("b", [("a", -1)], 0)])
-  Dynamics.new(network, holds, update)
-}
+import ./inner_helpers { toggle_dynamics }
 
 test "nodes that update together all read the state from before" {
-  expect toggle(:together).reachable([false, false]) == [[false, false], [true, true]]
+  expect toggle_dynamics(:together).reachable([false, false]) == [[false, false], [true, true]]
 }
 
 test "nodes that update one at a time can go in either order" {
-  expect toggle(:one_at_a_time).reachable([false, false])
+  expect toggle_dynamics(:one_at_a_time).reachable([false, false])
     == [[false, false], [true, false], [false, true]]
 }
 
 test "a steady state has no turns, and leads nowhere" {
-  dynamics = toggle(each(Update.all))
+  dynamics = toggle_dynamics(each(Update.all))
   expect dynamics.turns([true, false]).is_empty()
   expect dynamics.reachable([true, false]) == [[true, false]]
 }
 
 test "a held node ignores its rule" {
-  dynamics = toggle(each(Update.all), [Hold.on("a")])
+  dynamics = toggle_dynamics(each(Update.all), [Hold.on("a")])
   expect dynamics.reachable([true, true]) == [[true, true], [true, false]]
 }
 
 test "a route starts with its holds applied" {
-  dynamics = toggle(:one_at_a_time, [Hold.off("a")])
+  dynamics = toggle_dynamics(:one_at_a_time, [Hold.off("a")])
   expect dynamics.route([true, false], [0, 1]) == [[false, false], [false, false], [false, true]]
 }
 
 test "a hold can be repeated, but not contradicted or misnamed" {
-  expect toggle(:together, [Hold.on("b"), Hold.on("b")]).held == [none, true]
-  expect toggle(:together, [Hold.on("b"), Hold.off("b")]) fails :held_both_ways("b")
-  expect toggle(:together, [Hold.on("c")]) fails :unknown_node("c")
+  expect toggle_dynamics(:together, [Hold.on("b"), Hold.on("b")]).held == [none, true]
+  expect toggle_dynamics(:together, [Hold.on("b"), Hold.off("b")]) fails :held_both_ways("b")
+  expect toggle_dynamics(:together, [Hold.on("c")]) fails :unknown_node("c")
 }

@@ -1,6 +1,5 @@
-import ./dynamics { Dynamics, Update }
-import ./inner_helpers { dynamics_of }
-import ./tests/examples { toggle }
+import ./dynamics { Update }
+import ./inner_helpers { dynamics_of, toggle_dynamics }
 import ./tests/model { Model }
 
 test "a state is decided just if the model gives it one ending" (seed: Int, update: Update) {
@@ -23,7 +22,7 @@ test "a state is decided just if the model gives it one ending" (seed: Int, upda
 
 test "a pattern that's repeated or not final is refused" {
   // States 1 and 2 are steady, and 0 and 3 lead to both.
-  dynamics = Dynamics.new(toggle(), [], :one_at_a_time)
+  dynamics = toggle_dynamics(:one_at_a_time)
   region = Region.within(4, dynamics, [none, none]) else panic("it has room")
   expect Endings { entries: [1, 2], decided: [none, 0, 1, none] }.is_settled(region)
   expect not Endings { entries: [1, 2, 2], decided: [none, 0, 1, none] }.is_settled(region)

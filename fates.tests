@@ -1,21 +1,16 @@
-import ./dynamics { Dynamics }
-import ./networks { Network, Node }
+import ./inner_helpers { toggle_dynamics }
 
-// Each of two nodes turns the other off, one at a time. States 1 and 2 are steady, and 0 and 3 lead
-// to both.
-fn toggle() -> Space {
-  network = Network.new([Node.threshold("a", [("b", -1)], 0), Node.threshold("b", [("a", -1)], 0)])
-  Space.new(Dynamics.new(network, [], :one_at_a_time), [none, none])
-}
+// States 1 and 2 are steady, and 0 and 3 lead to both.
+fn toggle_space() -> Space { Space.new(toggle_dynamics(:one_at_a_time), [none, none]) }
 
 const toggle_sources: List<List<Int>> = [[], [0, 3], [0, 3], []]
 
 fn is_accepted(sources: [List<Int>], entries: [Size]) -> Bool {
-  is_settled(toggle(), entries, spread(toggle(), Graph.of_lists(sources), entries))
+  is_settled(toggle_space(), entries, spread(toggle_space(), Graph.of_lists(sources), entries))
 }
 
 test "the right patterns are accepted and counted" {
-  expect count_starts(toggle(), Graph.of_lists(toggle_sources), [1, 2]) == ([1, 1], 2)
+  expect count_starts(toggle_space(), Graph.of_lists(toggle_sources), [1, 2]) == ([1, 1], 2)
 }
 
 test "a pattern that's missing, repeated or not final is refused" {

@@ -2,7 +2,8 @@
 // folder sees only what a caller does.
 
 import ./chances { Chance, Parts, Range, whole }
-import ./dynamics { Dynamics }
+import ./dynamics { Dynamics, Hold, Update }
+import ./tests/examples { toggle }
 import ./tests/model { Model }
 
 // The range between two numbers of millionths.
@@ -13,4 +14,8 @@ pub fn between_millionths(low: Int, high: Int) -> Chance {
 
 pub fn dynamics_of(model: Model) -> Dynamics {
   Dynamics.new(model.network(), model.options().holds, model.update)
+}
+
+pub fn toggle_dynamics(update: Update, holds: [Hold] = []) -> Dynamics {
+  Dynamics.new(toggle(), holds, update)
 }

@@ -1,14 +1,11 @@
 import settle { Hold, Network, Node, Options, Update }
-import ./examples { flippers, mammal, ring, toggle }
+import ./examples { flippers, gated_flippers, mammal, numbered, ring, switches, toggle }
 import ./helpers { digits }
 import ./model { Model }
 
 // The lamp shows the switch, and nothing depends on the lamp.
 fn lamp() -> Network {
-  Network.new([
-    Node.threshold("switch", [("switch", 1)], 1),
-    Node.threshold("lamp", [("switch", 1)], 1),
-  ])
+  Network.new(switches(["switch"]) + [Node.threshold("lamp", [("switch", 1)], 1)])
 }
 
 test "holding one side of a toggle loses the other's steady state" {
@@ -77,7 +74,8 @@ test "each hold is explored with the caller's options" (
 
 test "a large pattern that a hold leaves alone is neither lost nor gained" {
   // The held node varies in the baseline, whose pattern is twice the size of the hold's.
-  comparison = settle.try_holds(flippers(12), Options { update: :one_at_a_time }, [Hold.on("n5")])
+  network = Network.new(flippers(numbered(12)))
+  comparison = settle.try_holds(network, Options { update: :one_at_a_time }, [Hold.on("n5")])
   effect = comparison.effects[0]
   expect comparison.baseline.patterns.map(pattern => pattern.states.size) == [4_096]
   expect effect.report.patterns.map(pattern => pattern.states.size) == [2_048]
@@ -86,8 +84,8 @@ test "a large pattern that a hold leaves alone is neither lost nor gained" {
 
 test "a large pattern is lost and another gained if a hold stops one other node" {
   // The last node flips while the gate is on, which it is unless it's held.
-  gated = [Node.threshold("gate", [], 0), Node.threshold("last", [("gate", 1), ("last", -1)], 1)]
-  others = List.filled_by(10, at => Node.threshold("n{at}", [("n{at}", -1)], 0))
+  gated = [Node.threshold("gate", [], 0)] + gated_flippers("gate", ["last"])
+  others = flippers(numbered(10))
   options = Options { update: :one_at_a_time }
   effect = settle.try_holds(Network.new(gated + others), options, [Hold.off("gate")]).effects[0]
   expect effect.report.patterns.map(pattern => pattern.states.size) == [1_024]

@@ -2,10 +2,15 @@
 
 import settle { Goal, Network, Node, Start }
 
+// Returns the names n0, n1 and so on.
+pub fn numbered(count: Size) -> List<Text> { List.filled_by(count, at => "n{at}") }
+
 // Each of the two nodes turns the other off.
-pub fn toggle() -> Network {
-  Network.new([Node.threshold("a", [("b", -1)], 0), Node.threshold("b", [("a", -1)], 0)])
+pub fn toggle_nodes() -> List<Node> {
+  [Node.threshold("a", [("b", -1)], 0), Node.threshold("b", [("a", -1)], 0)]
 }
+
+pub fn toggle() -> Network { Network.new(toggle_nodes()) }
 
 // Each node turns the next one off, and the last turns off the first.
 pub fn ring(size: Size) -> Network {
@@ -14,9 +19,19 @@ pub fn ring(size: Size) -> Network {
   )
 }
 
-// Each node turns itself off and on, so one at a time they can reach every state.
-pub fn flippers(size: Size) -> Network {
-  Network.new(List.filled_by(size, at => Node.threshold("n{at}", [("n{at}", -1)], 0)))
+// n0 keeps its value, and each other node copies the one before it.
+pub fn chain(size: Size) -> List<Node> {
+  List.filled_by(size, at => Node.threshold("n{at}", [("n{max(at - 1, 0)}", 1)], 1))
+}
+
+// Nodes that turn themselves off and on, so one at a time they can reach every state.
+pub fn flippers(names: [Text]) -> List<Node> {
+  names.map(name => Node.threshold(name, [(name, -1)], 0))
+}
+
+// Nodes that flip while the gate is on, and otherwise turn off.
+pub fn gated_flippers(gate: Str, names: [Text]) -> List<Node> {
+  names.map(name => Node.threshold(name, [(gate, 1), (name, -1)], 1))
 }
 
 // Nodes that keep their values.
@@ -25,8 +40,8 @@ pub fn switches(names: [Text]) -> List<Node> {
 }
 
 // Nodes that turn off and stay off. If they aren't fixed, they put any network over the budget.
-pub fn fading(count: Size) -> List<Node> {
-  List.filled_by(count, at => Node.truth_table("fading{at}", [], [false]))
+pub fn faders(count: Size) -> List<Node> {
+  List.filled_by(count, at => Node.truth_table("fader{at}", [], [false]))
 }
 
 // x flips until p or q turns on for good. p can while x is on, and q while it's off.
@@ -57,9 +72,7 @@ pub fn tug_of_war(size: Size) -> Network {
   }))
 }
 
-pub fn first_on(count: Size) -> Start {
-  Start { on: List.filled_by(count, at => "n{at}"), rest: :off }
-}
+pub fn first_on(count: Size) -> Start { Start { on: numbered(count), rest: :off } }
 
 // The cell cycle of budding yeast, from Li, Long, Lu, Ouyang and Tang (PNAS, 2004). The nodes that
 // turn off at a tie are those that the paper gives self-degradation.

@@ -1,18 +1,18 @@
 // Samples with too few runs to give a figure.
 
 import settle { Budget, Goal, Hold, Network, Node, Options, Ranking, Share, Start }
-import ./examples { fading, switches }
+import ./examples { faders, flippers, gated_flippers, numbered, switches }
 import ./helpers { all_unknown, marks, one_at_a_time }
 
 const g_on = Goal { on: ["g"] }
 
 // g copies the switch s. The other nodes make a large pattern, which is costly for a run to find.
 fn copier_with(others: [Node]) -> Network {
-  Network.new(switches(["s"]) + [Node.threshold("g", [("s", 1)], 1)] + others + fading(20))
+  Network.new(switches(["s"]) + [Node.threshold("g", [("s", 1)], 1)] + others + faders(20))
 }
 
 test "a hold with too few runs has no figure, and comes after one that has" {
-  gated = List.filled_by(15, at => Node.threshold("n{at}", [("s", 1), ("n{at}", -1)], 1))
+  gated = gated_flippers("s", numbered(15))
   holds = [Hold.on("s"), Hold.off("s")]
   expect "{settle.rank_holds(copier_with(gated), one_at_a_time, all_unknown, g_on, holds)}" == """
     Chance of the goal with no hold added: too few runs to tell (0 of 20 sampled runs)
@@ -25,7 +25,7 @@ test "a hold with too few runs has no figure, and comes after one that has" {
 }
 
 test "two runs give no figure for a goal or a pattern, and a larger budget does" {
-  network = copier_with(List.filled_by(14, at => Node.threshold("n{at}", [("n{at}", -1)], 0)))
+  network = copier_with(flippers(numbered(14)))
   baseline = settle.rank_holds(network, one_at_a_time, all_unknown, g_on, []).baseline
   expect "{baseline.chance}" == "too few runs to tell (0 of 2 sampled runs)"
   expect baseline.forecast.patterns.size == 1

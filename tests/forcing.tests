@@ -1,6 +1,7 @@
 // Which nodes get fixed, whatever order they're listed in.
 
 import settle { Hold, Network, Node, Options }
+import ./examples { switches }
 import ./model { Model }
 
 test "the same nodes are fixed as in the model, with any one hold added" (seed: Int) {
@@ -16,14 +17,14 @@ test "the same nodes are fixed as in the model, with any one hold added" (seed: 
 
 test "a node that's listed before its inputs is fixed, even with the largest weights" {
   (low, high) = (Int.min_value(), Int.max_value())
-  network = Network.new([
-    Node.threshold("up", [("a", high), ("b", high), ("c", low)], high - 1),
-    Node.threshold("down", [("a", low), ("b", low), ("c", high)], low),
-    Node.threshold("a", [("b", 1)], 1),
-    Node.threshold("b", [("s", 1)], 1),
-    Node.threshold("c", [], 0, :keep),
-    Node.threshold("s", [], 0, :keep),
-  ])
+  network = Network.new(
+    [
+      Node.threshold("up", [("a", high), ("b", high), ("c", low)], high - 1),
+      Node.threshold("down", [("a", low), ("b", low), ("c", high)], low),
+      Node.threshold("a", [("b", 1)], 1),
+      Node.threshold("b", [("s", 1)], 1),
+    ] + switches(["c", "s"])
+  )
 
   expect settle.explore(network, Options { update: :together, holds: [Hold.on("s")] }).fixed
     == [true, false, true, true, none, true]

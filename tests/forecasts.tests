@@ -1,7 +1,7 @@
 // Forecasts whose chances can be worked out by hand, and a comparison with the model.
 
 import settle { Chance, Forecast, Hold, Network, Node, Options, Reached, Start, StartError, Update }
-import ./examples { fading, race, toggle }
+import ./examples { chain, faders, race, toggle }
 import ./helpers { all_off, digits, is_about, one_at_a_time, together }
 import ./model { Model }
 
@@ -31,7 +31,7 @@ fn signal_and_memory() -> Network {
 
 const signal_on = Start { on: ["s"], rest: :off }
 
-test "a fading signal can still trip a switch" {
+test "a fading signal can still trip a memory" {
   forecast = settle.forecast(signal_and_memory(), one_at_a_time, signal_on)
   expect_patterns(forecast, [("00", 0.5), ("01", 0.5)])
   expect forecast.patterns.map(pattern => digits(pattern.route)) == ["10 00", "10 11 01"]
@@ -51,21 +51,20 @@ test "a race counts the times that it comes back to its start" {
 }
 
 test "the budget counts the states that can be reached, however many nodes there are" {
-  chain =
-    Network.new(List.filled_by(200, at => Node.threshold("n{at}", [("n{max(at - 1, 0)}", 1)], 1)))
+  network = Network.new(chain(200))
   (start, update) = (Start { on: ["n0"], rest: :off }, each(Update.all))
-  enough = settle.forecast(chain, Options { update, budget: 200 }, start)
+  enough = settle.forecast(network, Options { update, budget: 200 }, start)
   expect_patterns(enough, [("1".repeat(200), 1.0)])
   expect enough.coverage is :complete(Reached { states: 200, .. })
   expect enough.patterns[0].route.size == 200
 
-  short = settle.forecast(chain, Options { update, budget: 199 }, start)
+  short = settle.forecast(network, Options { update, budget: 199 }, start)
   expect short.coverage is :sample(sample) and sample.unfinished == sample.runs
   expect short.patterns.is_empty()
 }
 
 test "a sample's share is near the true chance, and the seed decides it" {
-  network = Network.new(race() + fading(20))
+  network = Network.new(race() + faders(20))
   start = Start { off: ["x", "p", "q"], rest: :unknown }
   options = Options { ..one_at_a_time, seed: each(0..3) }
   forecast = settle.forecast(network, options, start)

@@ -1,7 +1,7 @@
 // Chances that are exactly halfway between two tenths of a percent, or just under.
 
 import settle { Goal, Hold, Network, Node, Start }
-import ./examples { switches }
+import ./examples { numbered, switches }
 import ./helpers { one_at_a_time }
 
 const g_on = Goal { on: ["g"] }
@@ -43,7 +43,7 @@ test "holds with the same halfway chance stay in the order tried" {
 
 // Prints the chance of g, whose rule reads 12 unknown switches.
 fn chance_of_rule(is_on: fn([Bool]) -> Bool) -> Text {
-  names = List.filled_by(12, at => "b{at}")
+  names = numbered(12)
   g = Node.tabulate("g", names.map(name => name[..]), is_on)
   network = Network.new(switches(names) + [g] + rivals())
   start = Start { off: ["x", "y", "z"], rest: :unknown }

@@ -1,11 +1,11 @@
 // Shapes that small random networks don't reach.
 
 import settle { Complete, Network, Node, Options, Update }
-import ./examples { flippers, ring }
+import ./examples { flippers, numbered, ring, switches }
 
 // Counts up in binary, with n0 as the lowest bit, and stops once every node is on.
 fn counter(size: Size) -> Network {
-  names = List.filled_by(size, at => "n{at}")
+  names = numbered(size)
   Network.new(
     List.filled_by(
       size,
@@ -35,15 +35,15 @@ test "a sampled run can be thousands of updates long" {
 }
 
 test "every state can be a pattern of its own" {
-  latches = Network.new(List.filled_by(16, at => Node.threshold("n{at}", [], 0, :keep)))
-  report = settle.explore(latches, Options { update: each(Update.all) })
+  network = Network.new(switches(numbered(16)))
+  report = settle.explore(network, Options { update: each(Update.all) })
   expect report.patterns.size == 65_536
   expect report.patterns.all(pattern => pattern.starts == :exact(1))
 }
 
 test "one pattern can have every state" {
   size = each(14, 16)
-  report = settle.explore(flippers(size), Options { update: :one_at_a_time })
+  report = settle.explore(Network.new(flippers(numbered(size))), Options { update: :one_at_a_time })
   expect report.patterns.map(pattern => pattern.states.size) == [1 << size]
   expect Set.of(report.patterns[0].states).size == 1 << size
 }

@@ -3,7 +3,7 @@
 import settle {
   Goal, Hold, Margin, Network, Node, Options, RankedHold, Ranking, Shift, Start, Update,
 }
-import ./examples { fading, first_on, p_on, race, race_and_switch, switches, toggle, tug_of_war }
+import ./examples { faders, first_on, p_on, race, race_and_switch, switches, toggle, tug_of_war }
 import ./helpers { SmallBudget, all_off, figure, is_about, marks, one_at_a_time }
 import ./model { Model }
 
@@ -89,7 +89,7 @@ test "a margin from outside is checked" {
 }
 
 test "a sample shows no difference, however far apart the figures are" {
-  network = Network.new(race() + fading(20))
+  network = Network.new(race() + faders(20))
   start = Start { off: ["x", "p", "q"], rest: :unknown }
   ranking = settle.rank_holds(network, one_at_a_time, start, p_on, [Hold.on("x"), Hold.on("q")])
   expect ranking.baseline.chance is :sampled(before) and before.fraction().is_near(1.0 / 3.0, 0.03)

@@ -3,7 +3,7 @@ import settle {
   Goal, GoalError, Hold, HoldError, Network, Node, Options, Range, Ranking, Shift, Start,
   StartError, Update,
 }
-import ./examples { fading, p_on, race, race_and_switch, toggle }
+import ./examples { faders, numbered, p_on, race, race_and_switch, switches, toggle }
 import ./helpers { SmallBudget, all_off, all_unknown, figure, is_about, one_at_a_time, together }
 import ./model { Model }
 
@@ -67,10 +67,10 @@ test "a goal that every pattern meets is certain, though the patterns aren't" {
 }
 
 test "chances that round to the same 0.1% are a tie, though one raises and one lowers" {
-  // p turns on if all 12 latches are, which they are in 1 start of 4,096.
-  latches = List.filled_by(12, at => Node.threshold("n{at}", [], 0, :keep))
-  names = List.filled_by(12, at => "n{at}")
-  network = Network.new(latches + [Node.threshold("p", names.map(name => (name[..], 1)), 12)])
+  // p turns on if all 12 switches are, which they are in 1 start of 4,096.
+  names = numbered(12)
+  network =
+    Network.new(switches(names) + [Node.threshold("p", names.map(name => (name[..], 1)), 12)])
   holds = [Hold.off("n0"), Hold.on("n0"), Hold.on("p")]
   expect_order(settle.rank_holds(network, together, all_unknown, p_on, holds), [
     (Hold.on("p"), 1.0, :raises),
@@ -82,7 +82,7 @@ test "chances that round to the same 0.1% are a tie, though one raises and one l
 test "a sample shows no difference, and says that it's one" {
   start = Start { off: ["x", "p", "q"], rest: :unknown }
   ranking =
-    settle.rank_holds(Network.new(race() + fading(20)), one_at_a_time, start, p_on, [Hold.on("x")])
+    settle.rank_holds(Network.new(race() + faders(20)), one_at_a_time, start, p_on, [Hold.on("x")])
   expect ranking.baseline.chance is :sampled(before) and before.fraction().is_near(1.0 / 3.0, 0.03)
   expect ranking.holds[0].chance is :sampled(after) and after.fraction() > 0.99
   expect ranking.holds[0].shift == :no_difference_shown

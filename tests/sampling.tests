@@ -1,5 +1,5 @@
-import settle { Network, Node, Options, Sample, Start, Update }
-import ./examples { fading, mammal, ring, toggle, yeast }
+import settle { Network, Options, Sample, Update }
+import ./examples { faders, gated_flippers, mammal, numbered, ring, switches, toggle_nodes, yeast }
 import ./helpers { all_unknown }
 
 test "a count is exact with a budget of every state, and sampled with one less" {
@@ -40,8 +40,7 @@ test "a network can have more nodes than a word has bits" {
 
 test "a pattern that's over the budget isn't reported, and doesn't hide a small one" {
   // While the switch is on, the other nodes flip in any order, so they have 2^40 states.
-  flippers = List.filled_by(40, at => Node.threshold("n{at}", [("switch", 1), ("n{at}", -1)], 1))
-  network = Network.new([Node.threshold("switch", [("switch", 1)], 1)] + flippers)
+  network = Network.new(switches(["switch"]) + gated_flippers("switch", numbered(40)))
   report =
     settle.explore(network, Options { update: :one_at_a_time, budget: 8_000, seed: each(0..4) })
   expect report.patterns.map(pattern => pattern.states) == [[List.filled(41, false)]]
@@ -55,8 +54,7 @@ test "a budget too small to finish a run reports no pattern" {
 }
 
 test "one seed gives each kind of sample its own runs" {
-  sides = [Node.threshold("a", [("b", -1)], 0), Node.threshold("b", [("a", -1)], 0)]
-  network = Network.new(sides + fading(20))
+  network = Network.new(toggle_nodes() + faders(20))
   options = Options { update: :one_at_a_time, budget: 2_000, fix_forced: false, seed: 7 }
   expect "{settle.explore(network, options)}" == """
     A sample of 178 runs (5 unfinished). Patterns may be missing.

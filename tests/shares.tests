@@ -1,7 +1,7 @@
 // A sample's counts and its work, on networks where both can be worked out by hand.
 
 import settle { Network, Node, Options, Report, Sample }
-import ./examples { fading }
+import ./examples { faders }
 import ./helpers { digits }
 
 fn sample_of(report: Report) -> Sample {
@@ -32,7 +32,7 @@ test "a sample draws its starts evenly, and counts each run for the pattern that
   ]
 
   options = Options { update: :together, budget: 20_000, fix_forced: false, seed: each(0..3) }
-  expect_shares(settle.explore(Network.new(stairs + fading(14)), options), [
+  expect_shares(settle.explore(Network.new(stairs + faders(14)), options), [
     ("000", 0.5),
     ("100", 0.25),
     ("110", 0.125),
@@ -52,7 +52,7 @@ test "a run gives each node the same chance to update first" {
 
   options = Options { update: :one_at_a_time, budget: 60_000, fix_forced: false, seed: each(0..2) }
   (winner, other) = (1.0 / 8.0 + 1.0 / 24.0, 1.0 / 8.0)
-  expect_shares(settle.explore(Network.new(racers + fading(14)), options), [
+  expect_shares(settle.explore(Network.new(racers + faders(14)), options), [
     ("100", winner),
     ("010", winner),
     ("001", winner),
@@ -66,7 +66,7 @@ test "a run gives each node the same chance to update first" {
 test "every state of a run is charged to the budget, whether or not its pattern is new" {
   // A run is in its start, and then in the steady state. The last two get one state each.
   options = Options { update: :together, budget: 1_000, fix_forced: false, seed: each(0..3) }
-  report = settle.explore(Network.new(fading(60)), options)
+  report = settle.explore(Network.new(faders(60)), options)
   expect sample_of(report) == Sample { runs: 501, unfinished: 2, explored: 1_000 }
   expect report.patterns.map(pattern => pattern.starts) == [:sampled(499)]
 }

@@ -1,5 +1,5 @@
 import settle { Hold, Network, Node, Options, Start }
-import ./examples { fading, race, ring, toggle }
+import ./examples { faders, gated_flippers, numbered, race, ring, toggle }
 
 test "a complete report says that its counts are exact" {
   expect "{settle.explore(toggle(), Options { update: :together })}" == """
@@ -34,14 +34,13 @@ test "a comparison says what each hold does" {
 
 // While the gate is on, which it is unless it's held, the other nodes flip in any order. Their one
 // pattern has 4,096 states, and holding the gate off replaces it with a steady state.
-fn gated_flippers() -> Network {
-  others = List.filled_by(12, at => Node.threshold("n{at}", [("gate", 1), ("n{at}", -1)], 1))
-  Network.new([Node.threshold("gate", [], 0)] + others)
+fn open_gate() -> Network {
+  Network.new([Node.threshold("gate", [], 0)] + gated_flippers("gate", numbered(12)))
 }
 
 test "a comparison says that its baseline is a sample, which may have missed a lost pattern" {
   options = Options { update: :one_at_a_time, budget: 1_000 }
-  expect "{settle.try_holds(gated_flippers(), options, [Hold.off("gate")])}" == """
+  expect "{settle.try_holds(open_gate(), options, [Hold.off("gate")])}" == """
     Baseline: A sample of 10 runs (10 unfinished). Patterns may be missing.
     Holding gate off: changed
     - gained: steady with nothing on
@@ -51,7 +50,7 @@ test "a comparison says that its baseline is a sample, which may have missed a l
 test "a comparison says which holds were sampled, and how many of their runs finished" {
   options = Options { update: :one_at_a_time, budget: 1_000 }
   holds = [Hold.on("n0"), Hold.off("gate")]
-  expect "{settle.try_holds(gated_flippers(), options, holds)}" == """
+  expect "{settle.try_holds(open_gate(), options, holds)}" == """
     Baseline: A sample of 10 runs (10 unfinished). Patterns may be missing.
     Holding n0 on: no change found
     - with this hold: A sample of 10 runs (10 unfinished). Patterns may be missing.
@@ -97,7 +96,7 @@ test "a complete forecast gives percentages" {
 }
 
 test "a sampled forecast says that it's one, and its shares are out of all runs" {
-  (network, start) = (Network.new(race() + fading(8)), Start { off: ["p", "q"], rest: :unknown })
+  (network, start) = (Network.new(race() + faders(8)), Start { off: ["p", "q"], rest: :unknown })
   options = Options { update: :one_at_a_time, budget: 100, seed: 2 }
   expect "{settle.forecast(network, options, start)}" == """
     A sample of 11 runs (1 unfinished). Patterns may be missing.

@@ -1,12 +1,14 @@
 // Networks that wander for a long time before they end.
 
 import settle { Network, Node, Options, Reached, Sample, Share, Start }
-import ./examples { fading, first_on, tug_of_war }
+import ./examples {
+  chain, faders, first_on, flippers, gated_flippers, numbered, switches, tug_of_war,
+}
 import ./helpers { all_unknown, is_about, one_at_a_time }
 
 // The nodes flip until they're all on, when p can end it, or all off, when q can.
 fn wanderer(size: Size) -> Network {
-  names = List.filled_by(size, at => "n{at}")
+  names = numbered(size)
   Network.new(
     names.map(name => Node.threshold(name, [(name, -1), ("p", -1), ("q", -1)], 0)) + [
       Node.threshold("p", names.map(name => (name[..], 1)) + [("q", -1), ("p", size + 1)], size),
@@ -66,25 +68,22 @@ test "a pattern is listed however unlikely it is" {
 }
 
 test "a sample finds a pattern of thousands of states" {
-  flipping = List.filled_by(12, at => Node.threshold("n{at}", [("n{at}", -1)], 0))
-  network = Network.new(flipping + fading(8))
+  network = Network.new(flippers(numbered(12)) + faders(8))
   forecast = settle.forecast(network, one_at_a_time, all_unknown)
   expect forecast.patterns.map(pattern => pattern.states.size) == [4_096]
   expect forecast.coverage is :sample(sample) and sample.runs > 1_000 and sample.unfinished == 0
 }
 
 test "the end of a sample's budget doesn't cut runs short" {
-  chain = List.filled_by(300, at => Node.threshold("n{at}", [("n{max(at - 1, 0)}", 1)], 1))
   start = Start { on: ["n0"], off: List.filled_by(299, at => "n{at + 1}"), rest: :unknown }
   options = Options { update: :together, budget: 3_100 }
-  forecast = settle.forecast(Network.new(chain + fading(20)), options, start)
+  forecast = settle.forecast(Network.new(chain(300) + faders(20)), options, start)
   expect forecast.coverage == :sample(Sample { runs: 10, unfinished: 0, explored: 3_000 })
 }
 
 test "a pattern that's over the budget counts as unfinished, and doesn't hide a small one" {
   // While the switch is on, the other nodes flip in any order, so they have 2^40 states.
-  gated = List.filled_by(40, at => Node.threshold("n{at}", [("switch", 1), ("n{at}", -1)], 1))
-  network = Network.new([Node.threshold("switch", [("switch", 1)], 1)] + gated)
+  network = Network.new(switches(["switch"]) + gated_flippers("switch", numbered(40)))
   options = Options { ..one_at_a_time, budget: 20_000, seed: each(0..4) }
   forecast = settle.forecast(network, options, all_unknown)
   :sample(sample) = forecast.coverage else panic("it doesn't fit")
