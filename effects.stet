@@ -4,9 +4,10 @@ part proofs/effects
 
 import random
 import ./dynamics { Dynamics, Hold, HoldError }
-import ./exploring { Options, explore, has_every_pattern, is_sound }
+import ./exploring { explore, has_every_pattern, is_sound }
 import ./forcing
 import ./networks { Network }
+import ./options { Options, with_hold }
 import ./reach { is_pattern }
 import ./reports { Pattern, Report }
 import ./rules { State, agrees, with_value }
@@ -94,17 +95,6 @@ pub fn try_holds(network: Network, options: Options, holds: [Hold]) -> Compariso
   Comparison { baseline, effects }
 }
 
-// Returns an off hold and an on hold for each node that isn't held already.
-pub fn every_hold(network: Network, options: Options) -> List<Hold> {
-  claim every hold: Hold {
-    result.has(hold)
-      == (network.names.has(hold.node) and every held in options.holds { held.node != hold.node })
-  }
-
-  names = network.names.filter(name => not options.holds.any(hold => hold.node == name))
-  names.flat_map(name => [Hold.off(name), Hold.on(name)])
-}
-
 fn effect_of(hold: Hold, network: Network, options: Options, baseline: Report) -> Effect
     fails HoldError {
   proved require if Dynamics.new(network, options.holds, options.update) returns free {
@@ -158,14 +148,6 @@ fn compare(
   is_complete = baseline.coverage is :complete(_) and report.coverage is :complete(_)
   verdict = verdict_for(lost.size + gained.size > 0, is_complete)
   Effect { hold, report, lost, gained, verdict }
-}
-
-pub fn with_hold(options: Options, hold: Hold) -> Options {
-  // The hold is added, and every other option stays as the caller gave it.
-  claim result.holds == options.holds + [hold]
-  claim Options { ..result, holds: options.holds } == options
-
-  Options { ..options, holds: options.holds + [hold] }
 }
 
 table verdict_for(has_difference: Bool, is_complete: Bool) -> Verdict {

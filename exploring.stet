@@ -3,33 +3,16 @@
 part proofs/exploring
 
 import ./census { is_census }
-import ./dynamics { Dynamics, Hold, HoldError, Update }
+import ./dynamics { Dynamics, HoldError }
 import ./forcing
 import ./networks { Network }
+import ./options { Options, fits }
 import ./reach { is_final, is_pattern, leads_to }
 import ./reports { Count, Coverage, Finding, Pattern, Report, are_patterns }
 import ./rules { State, agrees }
 import ./runs
 import ./sampling { runs_into }
 import ./space { starts_into }
-
-// A number of states. The upper limit is the most that the graph library can number.
-pub type Budget = Int where 1 <= it <= 1 << 30
-
-pub data Options {
-  update: Update,
-  holds: List<Hold> = [],
-
-  // The most states to explore. If there are more starting states than this, they're sampled.
-  budget: Budget = 100_000,
-
-  // Whether to fix the nodes whose rules can give only one answer, as well as the held ones. The
-  // final patterns are the same either way, but each fixed node halves the starting states.
-  fix_forced: Bool = true,
-
-  // Chooses the random runs of a sample. The same seed gives the same report.
-  seed: Int = 0,
-}
 
 // Returns the patterns that the network can never leave.
 pub fn explore(network: Network, options: Options) -> Report fails HoldError {
@@ -126,11 +109,6 @@ fn search(dynamics: Dynamics, fixed: [Bool?], options: Options) -> (List<Finding
     (findings, sample) = sampling.explore(dynamics, fixed, options.budget, options.seed)
     (findings, :sample(sample))
   }
-}
-
-// Whether the budget covers every state of this many free nodes.
-pub fn fits(free_count: Size, budget: Budget) -> Bool {
-  free_count <= 30 and 1 << free_count <= budget
 }
 
 pub fn highest_first(take findings: List<Finding>) -> List<Finding> {

@@ -5,10 +5,11 @@ part proofs/forecasts
 import ./chances { Chance, Parts, Range, Share, whole }
 import ./dynamics { Dynamics, HoldError }
 import ./endings { Endings }
-import ./exploring { Options, highest_first, is_way_in }
+import ./exploring { highest_first, is_way_in }
 import ./flows { Effort, lower_bounds }
 import ./networks { Network }
 import ./odds { Odds, are_odds, are_odds_of, bound_at, is_between }
+import ./options { Options }
 import ./reach { is_final, leads_to }
 import ./regions { Region, every_start, is_over }
 import ./reports { Coverage, Finding, Sample, are_patterns, describe, value_throughout }

@@ -4,13 +4,12 @@ part proofs/rankings
 
 import ./chances { Chance, Range, Share, whole }
 import ./dynamics { Dynamics, Hold, HoldError }
-import ./effects { with_hold }
-import ./exploring { Options }
 import ./forecasts {
   Forecast, Outcome, amount_at, are_lower_bounds, are_sound, has_every_ending, is_forecast,
 }
 import ./networks { Network }
 import ./odds { Odds, are_odds_of, can_end_in, is_between }
+import ./options { Options, every_hold, with_hold }
 import ./reach { is_final, leads_to }
 import ./regions { every_start }
 import ./rules { State, agrees }
@@ -161,7 +160,7 @@ pub fn Ranking.with_margin(take self, margin: Margin) -> RankingWithMargin {
 }
 
 // Returns an off hold and an on hold for each node that's neither held nor in the goal.
-pub fn every_hold(network: Network, options: Options, goal: Goal) -> List<Hold> {
+pub fn every_hold_outside_goal(network: Network, options: Options, goal: Goal) -> List<Hold> {
   claim every hold: Hold {
     result.has(hold)
       == (network.names.has(hold.node)
@@ -170,7 +169,7 @@ pub fn every_hold(network: Network, options: Options, goal: Goal) -> List<Hold> 
         and every held in options.holds { held.node != hold.node })
   }
 
-  effects.every_hold(network, options)
+  every_hold(network, options)
     .filter(hold => not goal.on.has(hold.node) and not goal.off.has(hold.node))
 }
 

@@ -3,7 +3,7 @@
 part proofs/regions
 
 import ./dynamics { Dynamics }
-import ./exploring { Budget, fits }
+import ./options { Budget, fits }
 import ./reach
 import ./reports { Finding }
 import ./rules { State, agrees, with_value }

@@ -9,6 +9,7 @@ import ./effects
 import ./exploring
 import ./forecasts
 import ./networks
+import ./options as job_options { every_hold }
 import ./rankings
 import ./reports
 import ./rules
@@ -25,8 +26,8 @@ pub type TableSize = networks.TableSize
 pub type Update = dynamics.Update
 pub type Hold = dynamics.Hold
 pub type HoldError = dynamics.HoldError
-pub type Budget = exploring.Budget
-pub type Options = exploring.Options
+pub type Budget = job_options.Budget
+pub type Options = job_options.Options
 
 pub type Report = reports.Report
 pub type Pattern = reports.Pattern
@@ -77,15 +78,15 @@ pub fn try_holds(network: Network, options: Options, holds: [Hold]) -> Compariso
 
 // Tries holding each node off and on, apart from those that the options hold already.
 pub fn try_every_hold(network: Network, options: Options) -> Comparison fails HoldError {
-  claim if effects.try_holds(network, options, effects.every_hold(network, options)) returns tried {
+  claim if effects.try_holds(network, options, every_hold(network, options)) returns tried {
     succeeds and result == tried
   }
 
   claim if succeeds {
-    result == effects.try_holds(network, options, effects.every_hold(network, options))
+    result == effects.try_holds(network, options, every_hold(network, options))
   }
 
-  try_holds(network, options, effects.every_hold(network, options))
+  try_holds(network, options, every_hold(network, options))
 }
 
 // Returns the patterns that the start can end in, likeliest first, each with its chance and a route
@@ -120,9 +121,15 @@ pub fn rank_every_hold(network: Network, options: Options, start: Start, goal: G
       options,
       start,
       goal,
-      rankings.every_hold(network, options, goal),
+      rankings.every_hold_outside_goal(network, options, goal),
     )
   }
 
-  rank_holds(network, options, start, goal, rankings.every_hold(network, options, goal))
+  rank_holds(
+    network,
+    options,
+    start,
+    goal,
+    rankings.every_hold_outside_goal(network, options, goal),
+  )
 }
