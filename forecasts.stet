@@ -7,6 +7,7 @@ import ./dynamics { Dynamics, HoldError }
 import ./endings { Endings }
 import ./exploring { highest_first, is_way_in }
 import ./flows { Effort, lower_bounds }
+import ./naming { is_refused }
 import ./networks { Network }
 import ./odds { Odds, are_odds, are_odds_of, bound_at, is_between }
 import ./options { Options }
@@ -14,7 +15,7 @@ import ./reach { is_final, leads_to }
 import ./regions { Region, every_start, is_over }
 import ./reports { Coverage, Finding, Sample, are_patterns, describe, value_throughout }
 import ./rules { State, agrees }
-import ./starts { Start, StartError, is_refused }
+import ./starts { Start, StartError }
 import ./walks
 
 // A final pattern that the start can reach.

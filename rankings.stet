@@ -1,19 +1,13 @@
 // Ranks holds by their chance of meeting a goal.
 
-part proofs/rankings
-
-import ./chances { Chance, Range, Share, whole }
+import ./chances { Chance, Range, whole }
 import ./dynamics { Dynamics, Hold, HoldError }
-import ./forecasts {
-  Forecast, Outcome, amount_at, are_lower_bounds, are_sound, has_every_ending, is_forecast,
-}
+import ./forecasts { Forecast }
+import ./goals { Goal, GoalError, chance_of, holds_goal_chance, is_goal_chance }
+import ./naming { is_refused }
 import ./networks { Network }
-import ./odds { Odds, are_odds_of, can_end_in, is_between }
 import ./options { Options, every_hold, with_hold }
-import ./reach { is_final, leads_to }
-import ./regions { every_start }
-import ./rules { State, agrees }
-import ./starts { Goal, GoalError, Start, StartError, is_refused }
+import ./starts { Start, StartError }
 
 // A forecast, and its chance of ending in a pattern that meets the goal.
 pub data Prospect { forecast: Forecast, chance: Chance }
@@ -205,49 +199,6 @@ fn prospect(network: Network, options: Options, start: Start, goal: Goal) -> Pro
   Prospect { forecast, chance }
 }
 
-fn chance_of(forecast: Forecast, wanted: [Bool?]) -> Chance {
-  claim follows_patterns(forecast, wanted, result)
-
-  met = forecast.patterns.sum(pattern => if meets(pattern, wanted) {
-    pattern.chance.amount()
-  } else {
-    0
-  })
-
-  if forecast.coverage is :sample(sample) {
-    return :sampled(Share { count: met, runs: sample.runs })
-  }
-
-  if forecast.patterns.all(pattern => meets(pattern, wanted)) {
-    return :range(Range.from_bounds(whole, rest: 0))
-  }
-
-  if not forecast.patterns.any(pattern => meets(pattern, wanted)) {
-    return :range(Range.from_bounds(0, rest: whole))
-  }
-
-  // Adding up the patterns' own ranges would add up their widths too.
-  total = forecast.patterns.sum(pattern => pattern.chance.amount())
-  :range(Range.from_bounds(met, rest: total - met))
-}
-
-fn meets(pattern: Outcome, wanted: [Bool?]) -> Bool {
-  claim result == is_met(pattern, wanted)
-
-  pattern.states.all(state => has_values(state, wanted))
-}
-
-fn has_values(state: State, wanted: [Bool?]) -> Bool {
-  require state.size == wanted.size
-  claim result == agrees(state, wanted)
-
-  for node, value in wanted {
-    if value == not state[node] { return false }
-  }
-
-  true
-}
-
 fn entry_for(hold: Hold, take own: Prospect, baseline: Prospect) -> RankedHold {
   claim result.hold == hold and is_entry(result, old own, baseline)
 
@@ -302,43 +253,6 @@ fn clears_margin(upper: Range, lower: Range, margin: Margin) -> Bool {
 }
 
 // The rest of this file defines the terms that the claims use.
-
-// A range has the true chance of ending in a pattern that meets the goal. A share has the runs that
-// did, out of all the runs.
-spec fn is_goal_chance(
-  dynamics: Dynamics,
-  start: [Bool?],
-  wanted: [Bool?],
-  forecast: Forecast,
-  chance: Chance,
-) -> Bool {
-  opaque
-  match forecast.coverage {
-    :complete(_) => chance is :range(range) and every odds: Odds {
-      if are_odds_of(dynamics, odds, state => always_agrees(dynamics, state, wanted)) {
-        is_between(odds, start, range.least, range.most)
-      }
-    }
-    :sample(sample) => chance is :sampled(share)
-      and share.runs == sample.runs
-      and share.count == amount_met(forecast.patterns, wanted)
-  }
-}
-
-spec fn always_agrees(dynamics: Dynamics, state: State, wanted: [Bool?]) -> Bool {
-  opaque
-  every other: State {
-    if leads_to(dynamics, state, other) { agrees(other, wanted) }
-  }
-}
-
-spec fn is_met(pattern: Outcome, wanted: [Bool?]) -> Bool {
-  every state in pattern.states { agrees(state, wanted) }
-}
-
-spec fn amount_met(patterns: [Outcome], wanted: [Bool?]) -> Int {
-  patterns.sum(pattern => if is_met(pattern, wanted) { pattern.chance.amount() } else { 0 })
-}
 
 spec fn is_entry(entry: RankedHold, own: Prospect, baseline: Prospect) -> Bool {
   opaque

@@ -1,3 +1,4 @@
+import ./chances { Share }
 import ./inner_helpers { between_millionths }
 
 test "wide ranges show a difference only if their nearer ends are a margin apart" {

@@ -8,6 +8,7 @@ import ./dynamics
 import ./effects
 import ./exploring
 import ./forecasts
+import ./goals
 import ./networks
 import ./options as job_options { every_hold }
 import ./rankings
@@ -51,8 +52,8 @@ pub type Chance = chances.Chance
 pub type Range = chances.Range
 pub type Share = chances.Share
 
-pub type Goal = starts.Goal
-pub type GoalError = starts.GoalError
+pub type Goal = goals.Goal
+pub type GoalError = goals.GoalError
 pub type Ranking = rankings.Ranking
 pub type Prospect = rankings.Prospect
 pub type RankedHold = rankings.RankedHold

@@ -1,6 +1,6 @@
 // Why the range for a goal has its true chance.
 
-part of rankings
+part of goals
 
 spec fn follows_patterns(forecast: Forecast, wanted: [Bool?], chance: Chance) -> Bool {
   met = amount_met(forecast.patterns, wanted)
@@ -79,7 +79,7 @@ proof fn is_settled(
   sum_bounds(every_start(start), first => odds.at(first), level, level)
 }
 
-proof fn holds_goal_chance(
+pub proof fn holds_goal_chance(
   dynamics: Dynamics,
   start: [Bool?],
   budget: Int,
