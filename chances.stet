@@ -127,6 +127,11 @@ spec fn Range.has_halfway_below(self, thousandths: Int) -> Bool {
   2_000 * @least <= (2 * thousandths - 1) * whole <= 2_000 * @most
 }
 
+// The range includes the chance of `numerator` out of `scale`.
+internal spec fn Range.includes(self, numerator: Int, scale: Int) -> Bool {
+  scale > 0 and @least * scale <= whole * numerator <= @most * scale
+}
+
 internal spec fn Chance.has_too_few_runs(self) -> Bool {
   self is :sampled(share) and share.runs < 100
 }

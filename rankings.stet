@@ -1,5 +1,7 @@
 // Ranks holds by their chance of meeting a goal.
 
+part margins
+
 import ./chances { Chance, Range, whole }
 import ./dynamics { Dynamics, Hold, HoldError }
 import ./forecasts { Forecast }
@@ -23,19 +25,6 @@ pub data Ranking { baseline: Prospect, holds: List<RankedHold> }
 
 pub Ranking is Shown {
   fn text(self) -> Text { summary(@baseline, @holds) }
-}
-
-// The smallest difference that matters, in percentage points.
-pub type Margin = Int where 1 <= it <= 100
-
-// This isn't a field of Ranking, since a new one would break callers who take a Ranking apart.
-pub data RankingWithMargin { baseline: Prospect, holds: List<RankedHold>, margin: Margin }
-
-pub RankingWithMargin is Shown {
-  fn text(self) -> Text {
-    points = @margin.with_noun("percentage point", "percentage points")
-    "{summary(@baseline, @holds)}\nMargin: {points}."
-  }
 }
 
 // Has a line for each hold. Each forecast that's a sample or has wide ranges says so.
@@ -123,36 +112,6 @@ fn sort_key(chance: Chance) -> Int {
   if chance.figure() is some(figure) { -figure } else { 1 }
 }
 
-// Returns the same ranking, in which a hold raises or lowers the chance only if it's at least the
-// margin from the baseline. Two narrow ranges go by their figures, and any others by their nearer
-// ends. A sample still shows no difference.
-pub fn Ranking.with_margin(take self, margin: Margin) -> RankingWithMargin {
-  spec before = old self
-
-  // Nothing changes but the shifts.
-  claim result.baseline == before.baseline and result.margin == margin
-  claim result.holds.size == before.holds.size
-  claim every at, entry in result.holds {
-    entry == RankedHold { ..before.holds[at], shift: entry.shift }
-  }
-
-  claim every entry in result.holds {
-    is_shift_by_margin(entry.shift, result.baseline.chance, entry.chance, margin)
-  }
-
-  // If either range is wide, a mark is right wherever in the ranges the true chances are.
-  claim every entry in result.holds {
-    is_worth_its_mark(entry.shift, result.baseline.chance, entry.chance, margin)
-  }
-
-  var ranking = RankingWithMargin { baseline: take @baseline, holds: take @holds, margin }
-  for edit entry in ranking.holds {
-    entry.shift = shift_by_margin(ranking.baseline.chance, entry.chance, margin)
-  }
-
-  ranking
-}
-
 // Returns an off hold and an on hold for each node that's neither held nor in the goal.
 pub fn every_hold_outside_goal(network: Network, options: Options, goal: Goal) -> List<Hold> {
   claim every hold: Hold {
@@ -216,42 +175,6 @@ fn shift_of(baseline: Chance, chance: Chance) -> Shift {
   }
 }
 
-fn shift_by_margin(baseline: Chance, chance: Chance, margin: Margin) -> Shift {
-  claim is_shift_by_margin(result, baseline, chance, margin)
-
-  // Nobody is sent to try a hold for a difference that's too small, or that may not be there.
-  claim if result is not :no_difference_shown {
-    (is_margin_above(chance, baseline, margin) or is_margin_above(baseline, chance, margin))
-      and is_shift(result, baseline, chance)
-  }
-
-  claim is_worth_its_mark(result, baseline, chance, margin)
-
-  // Where both ranges are narrow, the figures alone decide.
-  claim if baseline is :range(one)
-      and one.is_narrow()
-      and chance is :range(other)
-      and other.is_narrow() {
-    (result is :raises) == is_margin_above(chance, baseline, margin)
-      and (result is :lowers) == is_margin_above(baseline, chance, margin)
-  }
-
-  match (baseline, chance) {
-    (:range(before), :range(after)) if clears_margin(after, before, margin) => :raises
-    (:range(before), :range(after)) if clears_margin(before, after, margin) => :lowers
-    else => :no_difference_shown
-  }
-}
-
-// A wide range's figure can be far from its true chance, so only its ends can be trusted.
-fn clears_margin(upper: Range, lower: Range, margin: Margin) -> Bool {
-  if upper.is_narrow() and lower.is_narrow() {
-    upper.figure() - lower.figure() >= 10 * margin
-  } else {
-    100 * (upper.least - lower.most) >= margin * whole
-  }
-}
-
 // The rest of this file defines the terms that the claims use.
 
 spec fn is_entry(entry: RankedHold, own: Prospect, baseline: Prospect) -> Bool {
@@ -268,54 +191,4 @@ spec fn is_shift(shift: Shift, baseline: Chance, chance: Chance) -> Bool {
 
 spec fn is_above(one: Chance, other: Chance) -> Bool {
   one is :range(upper) and other is :range(lower) and upper.least > lower.most
-}
-
-spec fn is_shift_by_margin(shift: Shift, baseline: Chance, chance: Chance, margin: Int) -> Bool {
-  (shift is :raises) == is_marked_above(chance, baseline, margin)
-    and (shift is :lowers) == is_marked_above(baseline, chance, margin)
-}
-
-// If either range is wide, their nearer ends have to be the margin apart, as well as their figures.
-spec fn is_marked_above(one: Chance, other: Chance, margin: Int) -> Bool {
-  is_above(one, other)
-    and is_margin_above(one, other, margin)
-    and one is :range(upper)
-    and other is :range(lower)
-    and ((upper.is_narrow() and lower.is_narrow())
-      or 100 * upper.least >= 100 * lower.most + margin * whole)
-}
-
-spec fn is_margin_above(one: Chance, other: Chance, margin: Int) -> Bool {
-  one.figure() is some(upper) and other.figure() is some(lower) and upper >= lower + 10 * margin
-}
-
-spec fn is_worth_its_mark(shift: Shift, baseline: Chance, chance: Chance, margin: Int) -> Bool {
-  opaque
-  if baseline is :range(before)
-      and chance is :range(after)
-      and not (before.is_narrow() and after.is_narrow()) {
-    match shift {
-      :raises => is_truly_above(after, before, margin)
-      :lowers => is_truly_above(before, after, margin)
-      :no_difference_shown => true
-    }
-  }
-}
-
-// Each chance in the upper range is at least the margin above each in the lower one. The two are
-// written as fractions of the same `scale`.
-spec fn is_truly_above(upper: Range, lower: Range, margin: Int) -> Bool {
-  every scale: Int {
-    every high: Int {
-      every low: Int {
-        if is_in(upper, high, scale) and is_in(lower, low, scale) {
-          100 * (high - low) >= margin * scale
-        }
-      }
-    }
-  }
-}
-
-spec fn is_in(range: Range, amount: Int, scale: Int) -> Bool {
-  scale > 0 and range.least * scale <= whole * amount <= range.most * scale
 }
