@@ -5,9 +5,10 @@
 import graph { Graph }
 import ./dynamics { Dynamics }
 import ./fates
+import ./findings { Finding, are_patterns }
 import ./forcing { is_trap }
 import ./reach { leads_to }
-import ./reports { Complete, Finding, are_patterns }
+import ./reports { Complete }
 import ./rules { State, agrees }
 import ./space { Space, after_is_update, starting_state, starts_into }
 

@@ -4,11 +4,13 @@ part proofs/exploring
 
 import ./census { is_census }
 import ./dynamics { Dynamics, HoldError }
+import ./findings { Finding, are_patterns, highest_first, lists_each_once }
 import ./forcing
 import ./networks { Network }
 import ./options { Options, fits }
-import ./reach { is_final, is_pattern, leads_to }
-import ./reports { Count, Coverage, Finding, Pattern, Report, are_patterns }
+import ./patterns { are_disjoint, is_way_in }
+import ./reach { is_final }
+import ./reports { Count, Coverage, Pattern, Report }
 import ./rules { State, agrees }
 import ./runs
 import ./sampling { runs_into }
@@ -27,7 +29,7 @@ pub fn explore(network: Network, options: Options) -> Report fails HoldError {
   // No pattern is listed twice, and a complete report misses none.
   claim if Dynamics.new(network, options.holds, options.update) returns allowed {
     succeeds
-      and are_disjoint(result.patterns)
+      and are_disjoint(result.patterns.map(pattern => pattern.states))
       and if result.coverage is :complete(_) { has_every_pattern(allowed, result.patterns) }
   }
 
@@ -82,11 +84,7 @@ pub fn explore(network: Network, options: Options) -> Report fails HoldError {
   ranked = highest_first(findings)
   proof ignores_order(dynamics, fixed, found, ranked)
   patterns = patterns_of(dynamics, ranked, is_exact: coverage is :complete(_))
-  proof lists_each_once(dynamics, fixed, ranked, patterns)
-  prove if coverage is :complete(_) { has_every_pattern(dynamics, patterns) } by {
-    misses_none(dynamics, fixed, ranked, patterns)
-  }
-
+  proof lists_each_once(dynamics, fixed, ranked, patterns.map(pattern => pattern.states))
   Report { names: network.names, fixed, patterns, coverage }
 }
 
@@ -111,15 +109,6 @@ fn search(dynamics: Dynamics, fixed: [Bool?], options: Options) -> (List<Finding
   }
 }
 
-pub fn highest_first(take findings: List<Finding>) -> List<Finding> {
-  claim is_permutation(result, old findings)
-    and result.sum(finding => finding.count) == (old findings).sum(finding => finding.count)
-  claim every at in 1..result.size { result[at - 1].count >= result[at].count }
-
-  findings.sort_by_int(finding => -finding.count)
-  findings
-}
-
 fn patterns_of(dynamics: Dynamics, findings: [Finding], is_exact: Bool) -> List<Pattern> {
   proved require every finding in findings {
     agrees(finding.start, dynamics.held) and is_final(dynamics, finding.entry(dynamics))
@@ -134,48 +123,15 @@ fn patterns_of(dynamics: Dynamics, findings: [Finding], is_exact: Bool) -> List<
 
   findings.map(finding => {
     starts: Count = if is_exact { :exact(finding.count) } else { :sampled(finding.count) }
-    pattern_of(dynamics, finding, starts)
+    (route, states) = finding.route_and_states(dynamics)
+    Pattern { states, route, starts }
   })
 }
 
-// The route and the states are worked out from the rules again, so no mistake in a search could
-// make a pattern that isn't closed.
-fn pattern_of(dynamics: Dynamics, finding: Finding, starts: Count) -> Pattern {
-  proved require agrees(finding.start, dynamics.held)
-    and is_final(dynamics, finding.entry(dynamics))
-  claim is_sound(dynamics, result)
-    and result.starts == starts
-    and result.states[0] == finding.entry(dynamics)
-
-  route = dynamics.route(finding.start, finding.turns)
-  states = dynamics.reachable(route[route.size - 1])
-  proof reach.final_has_pattern(dynamics, states[0], states)
-  Pattern { states, route, starts }
-}
-
-// The pattern is closed, lists each state once, and has none that doesn't lead to all the others.
-// Its route leads into it, and both keep the held nodes at their values.
-pub spec fn is_way_in(dynamics: Dynamics, route: [State], states: [State]) -> Bool {
-  is_pattern(dynamics, states)
-    and states.all_distinct(state => state)
-    and dynamics.is_route(route)
-    and route.last() is some(entry)
-    and states.first() == entry
-    and (every state in route { agrees(state, dynamics.held) })
-    and every state in states { agrees(state, dynamics.held) }
-}
+// The rest of this file defines the terms that the claims use.
 
 pub spec fn is_sound(dynamics: Dynamics, pattern: Pattern) -> Bool {
   is_way_in(dynamics, pattern.route, pattern.states)
-}
-
-// No two of the patterns share a state.
-spec fn are_disjoint(patterns: [Pattern]) -> Bool {
-  every i, one in patterns {
-    every j, other in patterns {
-      i == j or every state in one.states { not other.states.has(state) }
-    }
-  }
 }
 
 // Each final state that obeys the holds is in one of the patterns.

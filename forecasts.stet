@@ -5,15 +5,16 @@ part proofs/forecasts
 import ./chances { Chance, Parts, Range, Share, whole }
 import ./dynamics { Dynamics, HoldError }
 import ./endings { Endings }
-import ./exploring { highest_first, is_way_in }
+import ./findings { Finding, are_patterns, highest_first, lists_each_once }
 import ./flows { Effort, lower_bounds }
 import ./naming { is_refused }
 import ./networks { Network }
 import ./odds { Odds, are_odds, are_odds_of, bound_at, is_between }
 import ./options { Options }
+import ./patterns { are_disjoint, describe, is_way_in, value_throughout }
 import ./reach { is_final, leads_to }
 import ./regions { Region, every_start, is_over }
-import ./reports { Coverage, Finding, Sample, are_patterns, describe, value_throughout }
+import ./reports { Coverage, Sample }
 import ./rules { State, agrees }
 import ./starts { Start, StartError }
 import ./walks
@@ -179,21 +180,13 @@ fn outcomes_of(
   claim every at, pattern in result { pattern.chance == given[at] }
 
   var patterns = List<Outcome>()
-  for at, finding in findings { patterns.push(outcome_of(dynamics, finding, given[at])) }
-  proof lists_each_once(dynamics, start, findings, patterns)
+  for at, finding in findings {
+    (route, states) = finding.route_and_states(dynamics)
+    patterns.push(Outcome { states, route, chance: given[at] })
+  }
+
+  proof lists_each_once(dynamics, start, findings, patterns.map(pattern => pattern.states))
   patterns
-}
-
-// The route and the states are worked out from the rules again, as they are for a report.
-fn outcome_of(dynamics: Dynamics, finding: Finding, chance: Chance) -> Outcome {
-  proved require agrees(finding.start, dynamics.held)
-    and is_final(dynamics, finding.entry(dynamics))
-  claim is_outcome_of(dynamics, finding, result) and result.chance == chance
-
-  route = dynamics.route(finding.start, finding.turns)
-  states = dynamics.reachable(route[route.size - 1])
-  proof reach.final_has_pattern(dynamics, states[0], states)
-  Outcome { states, route, chance }
 }
 
 // The rest of this file defines the terms that the claims use.
@@ -220,12 +213,7 @@ pub spec fn is_forecast(
 pub spec fn are_sound(dynamics: Dynamics, start: [Bool?], patterns: [Outcome]) -> Bool {
   (every pattern in patterns {
     is_way_in(dynamics, pattern.route, pattern.states) and agrees(pattern.route[0], start)
-  })
-    and every i, one in patterns {
-      every j, other in patterns {
-        i == j or every state in one.states { not other.states.has(state) }
-      }
-    }
+  }) and are_disjoint(patterns.map(pattern => pattern.states))
 }
 
 // No pattern is missing, and each has a range with its true chance. They're narrow unless the

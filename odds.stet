@@ -5,10 +5,10 @@ part proofs/odds
 import ./chances { Parts, whole }
 import ./dynamics { Dynamics }
 import ./endings { Endings }
+import ./findings { Finding }
 import ./flows { Prizes, are_bounds, are_fair, follow, is_covered, total, value, won }
 import ./reach { ends_only_in, is_final, leads_to }
 import ./regions { Region, are_successors, changing, every_start }
-import ./reports { Finding }
 import ./rules { State }
 
 // A chance for each state, as a fraction of `scale`. A network's true chances are all fractions, so

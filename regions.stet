@@ -3,9 +3,9 @@
 part proofs/regions
 
 import ./dynamics { Dynamics }
+import ./findings { Finding }
 import ./options { Budget, fits }
 import ./reach
-import ./reports { Finding }
 import ./rules { State, agrees, with_value }
 
 // The update by which a state was first reached.

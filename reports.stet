@@ -1,8 +1,7 @@
 // What an exploration returns.
 
-import ./dynamics { Dynamics }
-import ./reach { is_final, leads_to }
-import ./rules { State, agrees }
+import ./patterns { describe, names_with, value_throughout }
+import ./rules { State }
 
 // A number of starting states. It's exact only if every starting state was explored.
 pub type Count = exact(Size) | sampled(Size)
@@ -31,11 +30,6 @@ pub fn Pattern.is_steady(self) -> Bool { @states.size == 1 }
 
 // The value that a node has throughout the pattern, or none if it varies.
 pub fn Pattern.value_of(self, node: Size) -> Bool? { value_throughout(@states, node) }
-
-pub fn value_throughout(states: [State], node: Size) -> Bool? {
-  is_on = states[0][node]
-  if states.all(state => state[node] == is_on) { is_on } else { none }
-}
 
 // Every starting state was explored. An undecided one can end in more than one pattern, depending
 // on the order of updates.
@@ -98,43 +92,3 @@ pub Report is Shown {
 
 // Says which nodes are on throughout one of this report's patterns, and which vary.
 pub fn Report.describe(self, pattern: Pattern) -> Text { describe(@names, pattern.states) }
-
-pub fn describe(names: [Text], states: [State]) -> Text {
-  values = List.filled_by(names.size, node => value_throughout(states, node))
-  on = "{names_with(true, names, values)} on"
-  if states.size == 1 { return "steady with {on}" }
-  "cycles through {states.size.with_commas()} states with {on} and {names_with(none, names, values)} varying"
-}
-
-fn names_with(wanted: Bool?, names: [Text], values: [Bool?]) -> Text {
-  var found = List<Str>()
-  for node, name in names {
-    if values[node] == wanted { found.push(name) }
-  }
-
-  if found.is_empty() { "nothing" } else { found.join(", ") }
-}
-
-// A search's way of naming a final pattern: these turns lead into it from `start`.
-pub data Finding { start: State, turns: List<Size>, count: Size }
-
-// The state where the turns end.
-pub spec fn Finding.entry(self, dynamics: Dynamics) -> [Bool] {
-  opaque
-
-  claim result.size == @start.size
-
-  if @start.size == dynamics.rules.size { dynamics.end_of(@start, @turns) } else { @start }
-}
-
-// Each finding leads from a starting state into a final pattern, and no two into the same one.
-pub spec fn are_patterns(dynamics: Dynamics, fixed: [Bool?], findings: [Finding]) -> Bool {
-  (every finding in findings {
-    agrees(finding.start, fixed) and is_final(dynamics, finding.entry(dynamics))
-  })
-    and every i, one in findings {
-      every j, other in findings {
-        i == j or not leads_to(dynamics, one.entry(dynamics), other.entry(dynamics))
-      }
-    }
-}

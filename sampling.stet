@@ -4,8 +4,9 @@ part proofs/sampling
 
 import random { Rng }
 import ./dynamics { Dynamics }
+import ./findings { Finding, are_patterns }
 import ./reach { is_pattern, leads_to }
-import ./reports { Finding, Sample, are_patterns }
+import ./reports { Sample }
 import ./rules { State, agrees }
 import ./runs
 

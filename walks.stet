@@ -7,8 +7,9 @@ part proofs/walks
 
 import random { Rng }
 import ./dynamics { Dynamics }
+import ./findings { Finding, are_patterns }
 import ./reach { is_pattern, leads_to }
-import ./reports { Finding, Sample, are_patterns }
+import ./reports { Sample }
 import ./rules { State }
 import ./runs { Arrival, Ending }
 import ./sampling { is_index, random_start, remember }

@@ -23,15 +23,10 @@ spec fn are_ways_in(
     }
 }
 
-spec fn is_outcome_of(dynamics: Dynamics, finding: Finding, pattern: Outcome) -> Bool {
-  is_way_in(dynamics, pattern.route, pattern.states)
-    and pattern.route[0] == finding.start
-    and pattern.states[0] == finding.entry(dynamics)
-}
-
 spec fn are_outcomes_of(dynamics: Dynamics, findings: [Finding], patterns: [Outcome]) -> Bool {
-  patterns.size == findings.size
-    and every at, pattern in patterns { is_outcome_of(dynamics, findings[at], pattern) }
+  patterns.size == findings.size and every at, pattern in patterns {
+    findings[at].is_spelled_out(dynamics, pattern.route, pattern.states)
+  }
 }
 
 // Wherever the start goes, it can get to one of the findings.
@@ -71,39 +66,12 @@ proof fn finds_patterns(
   }
 }
 
-proof fn lists_each_once(
-  dynamics: Dynamics,
-  start: [Bool?],
-  findings: [Finding],
-  patterns: [Outcome],
-) {
-  require are_patterns(dynamics, start, findings), are_outcomes_of(dynamics, findings, patterns)
-  claim are_sound(dynamics, start, patterns)
-
-  prove every i, one in patterns {
-    every j, other in patterns {
-      every state in one.states {
-        if other.states.has(state) { i == j }
-      }
-    }
-  } by {
-    reach.leads_through(dynamics, one.states[0], state, other.states[0])
-  }
-}
-
 proof fn misses_none(dynamics: Dynamics, start: [Bool?], findings: [Finding], patterns: [Outcome]) {
-  require are_all_found(dynamics, start, findings), are_outcomes_of(dynamics, findings, patterns)
+  require are_patterns(dynamics, start, findings), are_all_found(dynamics, start, findings)
+  require are_outcomes_of(dynamics, findings, patterns)
   claim has_every_ending(dynamics, start, patterns)
 
-  prove every state: State {
-    every at, finding in findings {
-      if is_final(dynamics, state) and leads_to(dynamics, state, finding.entry(dynamics)) {
-        patterns[at].states.has(state)
-      }
-    }
-  } by {
-    reach.stays_inside(dynamics, patterns[at].states, patterns[at].states[0], state)
-  }
+  lists_each_once(dynamics, start, findings, patterns.map(pattern => pattern.states))
 }
 
 proof fn same_amounts(
