@@ -14,8 +14,8 @@ import ./options { Options }
 import ./patterns { are_disjoint, describe, is_way_in, value_throughout }
 import ./reach { is_final, leads_to }
 import ./regions { Region, every_start, is_over }
-import ./reports { Coverage, Sample }
 import ./rules { State, agrees }
+import ./samples { Sample }
 import ./starts { Start, StartError }
 import ./walks
 
@@ -57,7 +57,7 @@ pub ForecastCoverage is Shown {
         if not reached.has_wide_ranges { return all }
         "{all} The network wanders for so long that the ranges are wider than 0.01%."
       }
-      :sample(sample) => "{Coverage.sample(sample)}"
+      :sample(sample) => sample.summary()
     }
   }
 }

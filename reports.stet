@@ -2,6 +2,7 @@
 
 import ./patterns { describe, names_with, value_throughout }
 import ./rules { State }
+import ./samples { Sample }
 
 // A number of starting states. It's exact only if every starting state was explored.
 pub type Count = exact(Size) | sampled(Size)
@@ -35,11 +36,6 @@ pub fn Pattern.value_of(self, node: Size) -> Bool? { value_throughout(@states, n
 // on the order of updates.
 pub data Complete { starts: Size, undecided: Size }
 
-// The budget only allowed runs from some random starting states, so patterns may be missing. An
-// unfinished run used up its share of the budget before it had found all of a pattern. `explored`
-// adds up the states that each run was in.
-pub data Sample { runs: Size, unfinished: Size, explored: Size }
-
 pub type Coverage = complete(Complete) | sample(Sample)
 
 pub data Report {
@@ -71,7 +67,7 @@ pub Coverage is Shown {
         if complete.undecided == 0 { return all }
         "{all} The order of updates decides the outcome for {complete.undecided.with_commas()} of them."
       }
-      :sample(sample) => "A sample of {sample.runs.with_noun("run", "runs")} ({sample.unfinished.with_commas()} unfinished). Patterns may be missing."
+      :sample(sample) => sample.summary()
     }
   }
 }

@@ -10,6 +10,19 @@ import ./rules { State }
 // A final pattern, and the turns that led into it.
 pub data Arrival { states: List<State>, turns: List<Size> }
 
+// It's a whole final pattern that wasn't known, and the turns lead into it from `start`.
+pub spec fn Arrival.is_new(
+  self,
+  dynamics: Dynamics,
+  start: [Bool],
+  known: Map<State, Size>,
+) -> Bool {
+  start.size == dynamics.rules.size
+    and is_pattern(dynamics, @states)
+    and @states.has(dynamics.end_of(start, @turns))
+    and every state in @states { not known.has(state) }
+}
+
 // A run stops early at a state whose pattern is known, and gives that pattern's number.
 pub type Ending = arrived(Arrival) | known(Size) | unfinished
 

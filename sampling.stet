@@ -1,14 +1,14 @@
 // Finds final patterns by runs from random starting states, for a network that's over the budget.
+//
+// samples.stet says how this differs from the sample of a forecast.
 
-part proofs/sampling
-
-import random { Rng }
+import random
 import ./dynamics { Dynamics }
 import ./findings { Finding, are_patterns }
-import ./reach { is_pattern, leads_to }
-import ./reports { Sample }
-import ./rules { State, agrees }
+import ./reach { leads_to }
+import ./rules { State }
 import ./runs
+import ./samples { Sample, Tally, random_start }
 
 // Makes runs until they've explored as many states as the budget allows.
 pub fn explore(
@@ -28,78 +28,41 @@ pub fn explore(
     finding.count == runs_into(dynamics, finding.entry(dynamics), runs.run.calls)
   }
 
-  var rng = random.new(seed), sample = Sample { runs: 0, unfinished: 0, explored: 0 }
-  var findings = List<Finding>(), known = Map<State, Size>()
-  while sample.explored < budget {
-    invariant findings.sum(finding => finding.count) + sample.unfinished == sample.runs
-    invariant runs.Search.visit.calls.size == sample.explored
-    invariant Dynamics.turns.calls.size <= 2 * sample.explored
-    invariant sample.runs == runs.run.calls.size
-    invariant are_patterns(dynamics, fixed, findings) and is_index(dynamics, known, findings)
+  var rng = random.new(seed), tally = Tally.new(dynamics, fixed)
+  while tally.sample.explored < budget {
+    invariant tally.dynamics == dynamics and tally.fixed == fixed
+    invariant runs.Search.visit.calls.size == tally.sample.explored
+    invariant Dynamics.turns.calls.size <= 2 * tally.sample.explored
+    invariant tally.sample.runs == runs.run.calls.size
     invariant every call in runs.run.calls {
-      call.result is some(run) and (run.ending is :unfinished or known.has(run.last))
+      call.result is some(run) and (run.ending is :unfinished or tally.known.has(run.last))
     }
 
-    invariant every finding in findings {
+    invariant every finding in tally.findings {
       finding.count == runs_into(dynamics, finding.entry(dynamics), runs.run.calls)
     }
 
     // A run gets half of what's left, so that one huge pattern can't hide all the others.
-    limit = (budget - sample.explored).ceil_div(2)
+    limit = (budget - tally.sample.explored).ceil_div(2)
     start = random_start(fixed, edit rng)
     spec earlier = runs.run.calls
-    run = runs.run(dynamics, start, limit, known, edit rng)
-    sample.runs += 1
-    sample.explored += run.explored
-    spec before = findings
-    spec was_known = known
+    run = runs.run(dynamics, start, limit, tally.known, edit rng)
+    spec before = tally
     spec last: State = run.last
+    spec ending = run.ending
     prove every state: State {
       runs_into(dynamics, state, runs.run.calls)
         == runs_into(dynamics, state, earlier)
           + Int(run.ending is not :unfinished and leads_to(dynamics, state, last))
     }
 
-    match take run.ending {
-      :unfinished => sample.unfinished += 1
-      :known(pattern) => {
-        findings[pattern].count += 1
-        proof ignores_counts(dynamics, fixed, known, before, findings)
-        prove every at, finding in findings {
-          leads_to(dynamics, finding.entry(dynamics), last) == (at == pattern)
-        }
-      }
-      :arrived(arrival) => {
-        spec states = arrival.states
-        remember(edit known, arrival.states, findings.size)
-        findings.push(Finding { start, turns: arrival.turns, count: 1 })
-        proof adds_pattern(dynamics, fixed, was_known, known, before, findings[before.size], states)
-        prove runs_into(dynamics, last, earlier) == 0
-        prove findings == before + [findings[before.size]]
-        prove every at, finding in findings {
-          leads_to(dynamics, finding.entry(dynamics), last) == (at == before.size)
-        }
-      }
+    tally.add(start, take run.ending, run.explored)
+    prove if ending is :arrived(_) {
+      runs_into(dynamics, tally.findings[before.findings.size].entry(dynamics), earlier) == 0
     }
   }
 
-  (findings, sample)
-}
-
-pub fn random_start(fixed: [Bool?], edit rng: Rng) -> State {
-  claim agrees(result, fixed)
-
-  var start = State()
-  for value in fixed { start.push(value else rng.chance(0.5)) }
-  start
-}
-
-pub fn remember(edit known: Map<State, Size>, states: [State], pattern: Size) {
-  claim every state: State {
-    known.get(state) == if states.has(state) { pattern } else { (old known).get(state) }
-  }
-
-  for state in states { known[state] = pattern }
+  tally.finish()
 }
 
 // How many of these runs finished in the pattern that has this state.

@@ -14,6 +14,7 @@ import ./options as job_options { every_hold }
 import ./rankings
 import ./reports
 import ./rules
+import ./samples
 import ./starts
 
 pub type State = rules.State
@@ -35,7 +36,7 @@ pub type Pattern = reports.Pattern
 pub type Count = reports.Count
 pub type Coverage = reports.Coverage
 pub type Complete = reports.Complete
-pub type Sample = reports.Sample
+pub type Sample = samples.Sample
 
 pub type Comparison = effects.Comparison
 pub type Effect = effects.Effect

@@ -8,11 +8,10 @@ part proofs/walks
 import random { Rng }
 import ./dynamics { Dynamics }
 import ./findings { Finding, are_patterns }
-import ./reach { is_pattern, leads_to }
-import ./reports { Sample }
+import ./reach { is_pattern }
 import ./rules { State }
 import ./runs { Arrival, Ending }
-import ./sampling { is_index, random_start, remember }
+import ./samples { Sample, Tally, random_start }
 
 // Makes walks from random starting states, within the budget. `start` has none for an unknown node.
 pub fn sample(
@@ -27,50 +26,21 @@ pub fn sample(
   claim result.1.explored <= budget and Dynamics.turns.calls.size <= 2 * result.1.explored
   claim result.1.runs == walk.calls.size
 
-  var rng = random.new(seed), sample = Sample { runs: 0, unfinished: 0, explored: 0 }
-  var findings = List<Finding>(), known = Map<State, Size>(), longest: Size = 1
+  var rng = random.new(seed), tally = Tally.new(dynamics, start), longest: Size = 1
 
   // A walk gets half of what's left, so that one huge pattern can't hide all the others. It never
   // gets less than a finished one has needed, or the last few would drag every share down.
-  while budget - sample.explored >= longest {
-    // Each run so far is counted once, for a pattern or as unfinished.
-    invariant findings.sum(finding => finding.count) + sample.unfinished == sample.runs
+  while budget - tally.sample.explored >= longest {
+    invariant tally.dynamics == dynamics and tally.fixed == start
 
-    // `known` has just the states of the patterns found so far, so none is listed twice.
-    invariant are_patterns(dynamics, start, findings) and is_index(dynamics, known, findings)
-
-    limit = max((budget - sample.explored).ceil_div(2), longest)
+    limit = max((budget - tally.sample.explored).ceil_div(2), longest)
     first = random_start(start, edit rng)
-    (ending, explored) = walk(dynamics, first, limit, known, edit rng)
-    sample.runs += 1
-    sample.explored += explored
+    (ending, explored) = walk(dynamics, first, limit, tally.known, edit rng)
     if ending is not :unfinished { longest = max(longest, explored) }
-    spec before = findings
-    spec was_known = known
-    match take ending {
-      :unfinished => sample.unfinished += 1
-      :known(pattern) => {
-        findings[pattern].count += 1
-        proof sampling.ignores_counts(dynamics, start, known, before, findings)
-      }
-      :arrived(arrival) => {
-        spec states = arrival.states
-        remember(edit known, arrival.states, findings.size)
-        findings.push(Finding { start: first, turns: arrival.turns, count: 1 })
-        proof sampling.adds_pattern(
-          dynamics,
-          start,
-          was_known,
-          known,
-          before,
-          findings[before.size],
-          states,
-        )
-      }
-    }
+    tally.add(first, ending, explored)
   }
 
-  (findings, sample)
+  tally.finish()
 }
 
 // Returns where a walk ends, and how many states it was in or searched, which is at most `limit`.
@@ -84,11 +54,7 @@ fn walk(
 ) -> (Ending, Size) {
   require limit >= 1, start.size == dynamics.rules.size
   claim 1 <= result.1 <= limit and Dynamics.turns.calls.size <= 2 * result.1
-  claim if result.0 is :arrived(arrival) {
-    is_pattern(dynamics, arrival.states)
-      and arrival.states.has(dynamics.end_of(start, arrival.turns))
-      and every state in arrival.states { not known.has(state) }
-  }
+  claim if result.0 is :arrived(arrival) { arrival.is_new(dynamics, start, known) }
 
   var path = Path { states: Set.of([start]), turns: [] }, state = copy start
   var walked: Size = 1, searched: Size = 0, is_back = false

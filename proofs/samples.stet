@@ -1,6 +1,6 @@
 // Why a sample's table of known states stays right.
 
-part of sampling
+part of samples
 
 // `known` has just the states of these patterns, each with its own pattern's position.
 pub spec fn is_index(dynamics: Dynamics, known: Map<State, Size>, findings: [Finding]) -> Bool {
@@ -14,7 +14,24 @@ pub spec fn is_index(dynamics: Dynamics, known: Map<State, Size>, findings: [Fin
     }
 }
 
-pub proof fn ignores_counts(
+// The run was counted for its own pattern and no other, and every known state is still known.
+pub spec fn Tally.is_after(self, before: Tally, ending: Ending) -> Bool {
+  size = before.findings.size
+  @findings.size == size + Int(ending is :arrived(_))
+    and (every at, finding in before.findings {
+      @findings[at].entry(@dynamics) == finding.entry(@dynamics)
+        and @findings[at].count == finding.count + Int(ending is :known(pattern) and pattern == at)
+    })
+    and (every state: State {
+      if before.known.has(state) { @known.get(state) == before.known.get(state) }
+    })
+    and if ending is :arrived(arrival) {
+      @findings[size].count == 1
+        and every state in arrival.states { @known.get(state) is some(at) and at == size }
+    }
+}
+
+proof fn ignores_counts(
   dynamics: Dynamics,
   fixed: [Bool?],
   known: Map<State, Size>,
@@ -32,7 +49,7 @@ pub proof fn ignores_counts(
   claim every at, finding in after { finding.entry(dynamics) == before[at].entry(dynamics) }
 }
 
-pub proof fn adds_pattern(
+proof fn adds_pattern(
   dynamics: Dynamics,
   fixed: [Bool?],
   was_known: Map<State, Size>,
