@@ -70,10 +70,18 @@ fn Share.counts(self) -> Text {
 
 pub type Chance = range(Range) | sampled(Share)
 
-// The lower end of the range in parts, or the count of runs.
-internal fn Chance.amount(self) -> Size {
+// The true chance is at least this. A share promises nothing, so its bound is 0.
+internal fn Chance.lower_bound(self) -> Parts {
   match self {
     :range(range) => range.least
+    :sampled(_) => 0
+  }
+}
+
+// How many sampled runs ended this way. A range comes from no runs.
+internal fn Chance.run_count(self) -> Size {
+  match self {
+    :range(_) => 0
     :sampled(share) => share.count
   }
 }

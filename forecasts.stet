@@ -263,17 +263,17 @@ pub spec fn are_lower_bounds(dynamics: Dynamics, start: [Bool?], patterns: [Outc
       is_between(
         odds,
         start,
-        amount_at(odds, odds.scale, patterns),
-        whole - amount_at(odds, 0, patterns),
+        lower_bound_at(odds, odds.scale, patterns),
+        whole - lower_bound_at(odds, 0, patterns),
       )
     }
   }
 }
 
-// The total amount of the patterns that have this chance.
-pub spec fn amount_at(odds: Odds, level: Int, patterns: [Outcome]) -> Int {
+// The total of the lower bounds of the patterns that have this chance.
+pub spec fn lower_bound_at(odds: Odds, level: Int, patterns: [Outcome]) -> Int {
   patterns.sum(pattern => if pattern.states.first() is some(entry) and odds.at(entry) == level {
-    pattern.chance.amount()
+    pattern.chance.lower_bound()
   } else {
     0
   })
@@ -283,5 +283,5 @@ pub spec fn amount_at(odds: Odds, level: Int, patterns: [Outcome]) -> Int {
 spec fn is_sample(patterns: [Outcome], sample: Sample) -> Bool {
   (every pattern in patterns {
     pattern.chance is :sampled(share) and share.runs == sample.runs
-  }) and patterns.sum(pattern => pattern.chance.amount()) + sample.unfinished == sample.runs
+  }) and patterns.sum(pattern => pattern.chance.run_count()) + sample.unfinished == sample.runs
 }

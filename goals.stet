@@ -5,7 +5,7 @@ part proofs/goals
 import ./chances { Chance, Range, Share, whole }
 import ./dynamics { Dynamics }
 import ./forecasts {
-  Forecast, Outcome, amount_at, are_lower_bounds, are_sound, has_every_ending, is_forecast,
+  Forecast, Outcome, lower_bound_at, are_lower_bounds, are_sound, has_every_ending, is_forecast,
 }
 import ./naming { are_named, first_unknown, first_with_both, is_refused, named_values }
 import ./networks { Network }
@@ -42,14 +42,14 @@ internal fn Goal.values(self, network: Network) -> List<Bool?> fails GoalError {
 pub fn chance_of(forecast: Forecast, wanted: [Bool?]) -> Chance {
   claim follows_patterns(forecast, wanted, result)
 
-  met = forecast.patterns.sum(pattern => if meets(pattern, wanted) {
-    pattern.chance.amount()
-  } else {
-    0
-  })
-
   if forecast.coverage is :sample(sample) {
-    return :sampled(Share { count: met, runs: sample.runs })
+    count = forecast.patterns.sum(pattern => if meets(pattern, wanted) {
+      pattern.chance.run_count()
+    } else {
+      0
+    })
+
+    return :sampled(Share { count, runs: sample.runs })
   }
 
   if forecast.patterns.all(pattern => meets(pattern, wanted)) {
@@ -61,7 +61,13 @@ pub fn chance_of(forecast: Forecast, wanted: [Bool?]) -> Chance {
   }
 
   // Adding up the patterns' own ranges would add up their widths too.
-  total = forecast.patterns.sum(pattern => pattern.chance.amount())
+  met = forecast.patterns.sum(pattern => if meets(pattern, wanted) {
+    pattern.chance.lower_bound()
+  } else {
+    0
+  })
+
+  total = forecast.patterns.sum(pattern => pattern.chance.lower_bound())
   :range(Range.from_bounds(met, rest: total - met))
 }
 
@@ -102,7 +108,7 @@ pub spec fn is_goal_chance(
     }
     :sample(sample) => chance is :sampled(share)
       and share.runs == sample.runs
-      and share.count == amount_met(forecast.patterns, wanted)
+      and share.count == runs_met(forecast.patterns, wanted)
   }
 }
 
@@ -117,6 +123,10 @@ spec fn is_met(pattern: Outcome, wanted: [Bool?]) -> Bool {
   every state in pattern.states { agrees(state, wanted) }
 }
 
-spec fn amount_met(patterns: [Outcome], wanted: [Bool?]) -> Int {
-  patterns.sum(pattern => if is_met(pattern, wanted) { pattern.chance.amount() } else { 0 })
+spec fn lower_bound_met(patterns: [Outcome], wanted: [Bool?]) -> Int {
+  patterns.sum(pattern => if is_met(pattern, wanted) { pattern.chance.lower_bound() } else { 0 })
+}
+
+spec fn runs_met(patterns: [Outcome], wanted: [Bool?]) -> Int {
+  patterns.sum(pattern => if is_met(pattern, wanted) { pattern.chance.run_count() } else { 0 })
 }

@@ -74,7 +74,7 @@ proof fn misses_none(dynamics: Dynamics, start: [Bool?], findings: [Finding], pa
   lists_each_once(dynamics, start, findings, patterns.map(pattern => pattern.states))
 }
 
-proof fn same_amounts(
+proof fn same_bounds(
   dynamics: Dynamics,
   odds: Odds,
   level: Int,
@@ -85,15 +85,15 @@ proof fn same_amounts(
     every at, pattern in patterns {
       pattern.states.first() is some(entry)
         and entry == findings[at].entry(dynamics)
-        and pattern.chance.amount() == findings[at].count
+        and pattern.chance.lower_bound() == findings[at].count
     }
 
   decreases patterns.size
-  claim amount_at(odds, level, patterns) == bound_at(odds, level, dynamics, findings)
+  claim lower_bound_at(odds, level, patterns) == bound_at(odds, level, dynamics, findings)
 
   last = patterns.size - 1
   if last >= 0 {
-    same_amounts(dynamics, odds, level, findings[..last], patterns[..last])
+    same_bounds(dynamics, odds, level, findings[..last], patterns[..last])
   }
 }
 
@@ -108,7 +108,7 @@ proof fn keeps_bounds(
   require endings.are_true(region), flows.are_bounds(region, endings, bounds)
   require are_ways_in(region, endings, bounds, found), is_permutation(ranked, found)
   require are_outcomes_of(region.dynamics, ranked, patterns)
-  require every at, pattern in patterns { pattern.chance.amount() == ranked[at].count }
+  require every at, pattern in patterns { pattern.chance.lower_bound() == ranked[at].count }
   claim are_lower_bounds(region.dynamics, region.start, patterns)
 
   dynamics = region.dynamics
@@ -117,14 +117,14 @@ proof fn keeps_bounds(
       is_between(
         given,
         region.start,
-        amount_at(given, given.scale, patterns),
-        whole - amount_at(given, 0, patterns),
+        lower_bound_at(given, given.scale, patterns),
+        whole - lower_bound_at(given, 0, patterns),
       )
     }
   } by {
     odds.bounds_hold(region, endings, bounds, found, given)
-    same_amounts(dynamics, given, given.scale, ranked, patterns)
-    same_amounts(dynamics, given, 0, ranked, patterns)
+    same_bounds(dynamics, given, given.scale, ranked, patterns)
+    same_bounds(dynamics, given, 0, ranked, patterns)
   }
 }
 
@@ -136,10 +136,10 @@ proof fn singles_out(odds: Odds, patterns: [Outcome], own: Int) {
   }
 
   decreases patterns.size
-  claim amount_at(odds, odds.scale, patterns)
-    == if own < patterns.size { patterns[own].chance.amount() } else { 0 }
-  claim amount_at(odds, 0, patterns) + amount_at(odds, odds.scale, patterns)
-    == patterns.sum(pattern => pattern.chance.amount())
+  claim lower_bound_at(odds, odds.scale, patterns)
+    == if own < patterns.size { patterns[own].chance.lower_bound() } else { 0 }
+  claim lower_bound_at(odds, 0, patterns) + lower_bound_at(odds, odds.scale, patterns)
+    == patterns.sum(pattern => pattern.chance.lower_bound())
 
   if patterns.size > 0 { singles_out(odds, patterns[..patterns.size - 1], own) }
 }
@@ -148,7 +148,7 @@ proof fn ranges_hold(dynamics: Dynamics, start: [Bool?], patterns: [Outcome]) {
   require are_sound(dynamics, start, patterns), are_lower_bounds(dynamics, start, patterns)
   require every pattern in patterns {
     pattern.chance is :range(range)
-      and whole - range.most == patterns.sum(other => other.chance.amount()) - range.least
+      and whole - range.most == patterns.sum(other => other.chance.lower_bound()) - range.least
   }
 
   claim every pattern in patterns { has_true_chance(dynamics, start, pattern) }

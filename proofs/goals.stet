@@ -3,10 +3,11 @@
 part of goals
 
 spec fn follows_patterns(forecast: Forecast, wanted: [Bool?], chance: Chance) -> Bool {
-  met = amount_met(forecast.patterns, wanted)
+  met = lower_bound_met(forecast.patterns, wanted)
   match forecast.coverage {
-    :sample(sample) =>
-      chance is :sampled(share) and share.runs == sample.runs and share.count == met
+    :sample(sample) => chance is :sampled(share)
+      and share.runs == sample.runs
+      and share.count == runs_met(forecast.patterns, wanted)
     :complete(_) => chance is :range(range)
       and if every pattern in forecast.patterns { is_met(pattern, wanted) } {
         range.least == whole and range.most == whole
@@ -14,7 +15,8 @@ spec fn follows_patterns(forecast: Forecast, wanted: [Bool?], chance: Chance) ->
         range.least == 0 and range.most == 0
       } else {
         range.least == met
-          and whole - range.most == forecast.patterns.sum(pattern => pattern.chance.amount()) - met
+          and whole - range.most
+            == forecast.patterns.sum(pattern => pattern.chance.lower_bound()) - met
       }
   }
 }
@@ -32,7 +34,7 @@ proof fn agrees_throughout(dynamics: Dynamics, pattern: Outcome, state: State, w
   }
 }
 
-proof fn splits_amounts(odds: Odds, patterns: [Outcome], wanted: [Bool?]) {
+proof fn splits_bounds(odds: Odds, patterns: [Outcome], wanted: [Bool?]) {
   require odds.scale > 0,
     every pattern in patterns {
       pattern.states.first() is some(entry)
@@ -40,11 +42,11 @@ proof fn splits_amounts(odds: Odds, patterns: [Outcome], wanted: [Bool?]) {
     }
 
   decreases patterns.size
-  claim amount_at(odds, odds.scale, patterns) == amount_met(patterns, wanted)
-  claim amount_at(odds, 0, patterns) + amount_met(patterns, wanted)
-    == patterns.sum(pattern => pattern.chance.amount())
+  claim lower_bound_at(odds, odds.scale, patterns) == lower_bound_met(patterns, wanted)
+  claim lower_bound_at(odds, 0, patterns) + lower_bound_met(patterns, wanted)
+    == patterns.sum(pattern => pattern.chance.lower_bound())
 
-  if patterns.size > 0 { splits_amounts(odds, patterns[..patterns.size - 1], wanted) }
+  if patterns.size > 0 { splits_bounds(odds, patterns[..patterns.size - 1], wanted) }
 }
 
 // If the patterns all meet the goal, it's certain, and if none does, it's impossible.
@@ -110,7 +112,7 @@ pub proof fn holds_goal_chance(
           agrees_throughout(dynamics, pattern, pattern.states[0], wanted)
         }
 
-        splits_amounts(odds, patterns, wanted)
+        splits_bounds(odds, patterns, wanted)
       }
     }
   }
