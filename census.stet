@@ -12,11 +12,15 @@ import ./reports { Complete }
 import ./rules { State, agrees }
 import ./space { Space, after_is_update, starting_state, starts_into }
 
-pub fn explore(dynamics: Dynamics, fixed: [Bool?]) -> (List<Finding>, Complete) {
+// Returns each pattern, and for each the number of starts that can end nowhere else.
+pub fn explore(dynamics: Dynamics, fixed: [Bool?]) -> (List<Finding>, List<Size>, Complete) {
   proved require is_trap(dynamics, fixed) and fixed.count(value => value is none) <= 30
-  claim result.1.starts == 1 << fixed.count(value => value is none)
-  claim result.0.sum(finding => finding.count) + result.1.undecided == result.1.starts
+  claim result.2.starts == 1 << fixed.count(value => value is none)
+  claim result.1.size == result.0.size and result.1.sum() + result.2.undecided == result.2.starts
   claim are_patterns(dynamics, fixed, result.0) and is_census(dynamics, fixed, result.0)
+  claim every at, finding in result.0 {
+    result.1[at] == starts_into(dynamics, fixed, finding.entry(dynamics))
+  }
 
   space = Space.new(dynamics, fixed)
   updates = updates_of(space)
@@ -33,27 +37,19 @@ pub fn explore(dynamics: Dynamics, fixed: [Bool?]) -> (List<Finding>, Complete) 
     entries.push(entry)
   }
 
-  (counts, undecided) = fates.count_starts(space, sources, entries)
-  set_counts(edit findings, counts)
-  prove every at, finding in findings {
-    finding.entry(dynamics) == starting_state(fixed, entries[at])
-  }
-
+  (start_counts, undecided) = fates.count_starts(space, sources, entries)
   prove are_patterns(dynamics, fixed, findings)
   prove is_census(dynamics, fixed, findings)
-  (findings, Complete { starts: space.changes.size, undecided })
+  (findings, start_counts, Complete { starts: space.changes.size, undecided })
 }
 
-// Every start leads to one of the patterns, and each has the count of those that end only there.
+// Every start leads to one of the patterns.
 pub spec fn is_census(dynamics: Dynamics, fixed: [Bool?], findings: [Finding]) -> Bool {
-  (every finding in findings {
-    finding.count == starts_into(dynamics, fixed, finding.entry(dynamics))
-  })
-    and every start: State {
-      if agrees(start, fixed) {
-        any finding in findings { leads_to(dynamics, start, finding.entry(dynamics)) }
-      }
+  every start: State {
+    if agrees(start, fixed) {
+      any finding in findings { leads_to(dynamics, start, finding.entry(dynamics)) }
     }
+  }
 }
 
 // A steady state has no edges.
@@ -88,7 +84,7 @@ pub fn final_components(updates: Graph) -> List<List<u32>> {
   finals
 }
 
-// Returns a route's turns, with no count yet, and the number of the state that they lead to.
+// Returns a route's turns, and the number of the state that they lead to.
 fn follow(space: Space, route: [u32]) -> (Finding, Size) {
   claim agrees(result.0.start, space.fixed)
   claim result.0.entry(space.dynamics) == starting_state(space.fixed, result.1)
@@ -105,17 +101,7 @@ fn follow(space: Space, route: [u32]) -> (Finding, Size) {
     turns.push(space.free[bit])
   }
 
-  (Finding { start, turns, count: 0 }, number)
-}
-
-fn set_counts(edit findings: List<Finding>, counts: [Size]) {
-  proved require findings.size == counts.size
-  claim findings.size == counts.size and findings.sum(finding => finding.count) == counts.sum()
-  claim every at, finding in findings {
-    finding == Finding { ..(old findings)[at], count: counts[at] }
-  }
-
-  for at, count in counts { findings[at].count = count }
+  (Finding { start, turns }, number)
 }
 
 // A state's way to its nearest pattern. `next` is none if the state is in that pattern.

@@ -4,11 +4,11 @@ part proofs/exploring
 
 import ./census { is_census }
 import ./dynamics { Dynamics, HoldError }
-import ./findings { Finding, are_patterns, highest_first, lists_each_once }
+import ./findings { Finding, are_patterns, lists_each_once }
 import ./forcing
 import ./networks { Network }
 import ./options { Options, fits }
-import ./patterns { are_disjoint, is_way_in }
+import ./patterns { are_disjoint, highest_first, is_way_in }
 import ./reach { is_final }
 import ./reports { Count, Coverage, Pattern, Report }
 import ./rules { State, agrees }
@@ -79,52 +79,55 @@ pub fn explore(network: Network, options: Options) -> Report fails HoldError {
 
   dynamics = Dynamics.new(network, options.holds, options.update)
   fixed = if options.fix_forced { forcing.fix(dynamics) } else { dynamics.held }
-  (findings, coverage) = search(dynamics, fixed, options)
-  spec found = findings
-  ranked = highest_first(findings)
-  proof ignores_order(dynamics, fixed, found, ranked)
-  patterns = patterns_of(dynamics, ranked, is_exact: coverage is :complete(_))
-  proof lists_each_once(dynamics, fixed, ranked, patterns.map(pattern => pattern.states))
+  (findings, counts, coverage) = search(dynamics, fixed, options)
+  listed = patterns_of(dynamics, findings, counts)
+  spec found = listed
+  proof lists_each_once(dynamics, fixed, findings, found.map(pattern => pattern.states))
+  prove if coverage is :complete(_) { has_every_pattern(dynamics, found) }
+  patterns = highest_first(listed, pattern => pattern.starts.number())
+  proof ignores_order(dynamics, found, patterns)
   Report { names: network.names, fixed, patterns, coverage }
 }
 
-fn search(dynamics: Dynamics, fixed: [Bool?], options: Options) -> (List<Finding>, Coverage) {
+// Returns each pattern that was found, and a count for each.
+fn search(
+  dynamics: Dynamics,
+  fixed: [Bool?],
+  options: Options,
+) -> (List<Finding>, List<Count>, Coverage) {
   proved require forcing.is_trap(dynamics, fixed)
-  claim accounts_for(result.1, result.0.sum(finding => finding.count), fixed, options.budget)
-  claim are_patterns(dynamics, fixed, result.0)
-  claim if result.1 is :complete(_) {
-    is_census(dynamics, fixed, result.0)
-  } else {
-    every finding in result.0 {
-      finding.count == runs_into(dynamics, finding.entry(dynamics), runs.run.calls)
+  claim accounts_for(result.2, result.1.sum(count => count.number()), fixed, options.budget)
+  claim are_patterns(dynamics, fixed, result.0) and result.1.size == result.0.size
+  claim if result.2 is :complete(_) { is_census(dynamics, fixed, result.0) }
+  claim every at, finding in result.0 {
+    match result.1[at] {
+      :exact(count) =>
+        result.2 is :complete(_) and count == starts_into(dynamics, fixed, finding.entry(dynamics))
+      :sampled(count) => result.2 is :sample(_)
+        and count == runs_into(dynamics, finding.entry(dynamics), runs.run.calls)
     }
   }
 
   if fits(fixed.count(value => value is none), options.budget) {
-    (findings, complete) = census.explore(dynamics, fixed)
-    (findings, :complete(complete))
+    (findings, start_counts, complete) = census.explore(dynamics, fixed)
+    (findings, start_counts.map(count => Count.exact(count)), :complete(complete))
   } else {
-    (findings, sample) = sampling.explore(dynamics, fixed, options.budget, options.seed)
-    (findings, :sample(sample))
+    (findings, run_counts, sample) = sampling.explore(dynamics, fixed, options.budget, options.seed)
+    (findings, run_counts.map(count => Count.sampled(count)), :sample(sample))
   }
 }
 
-fn patterns_of(dynamics: Dynamics, findings: [Finding], is_exact: Bool) -> List<Pattern> {
-  proved require every finding in findings {
+fn patterns_of(dynamics: Dynamics, findings: [Finding], counts: [Count]) -> List<Pattern> {
+  proved require counts.size == findings.size and every finding in findings {
     agrees(finding.start, dynamics.held) and is_final(dynamics, finding.entry(dynamics))
   }
 
   claim are_patterns_of(dynamics, findings, result)
-  claim every at, pattern in result {
-    pattern.starts.number() == findings[at].count and (pattern.starts is :exact(_)) == is_exact
-  }
+  claim result.map(pattern => pattern.starts) == counts
 
-  claim result.sum(pattern => pattern.starts.number()) == findings.sum(finding => finding.count)
-
-  findings.map(finding => {
-    starts: Count = if is_exact { :exact(finding.count) } else { :sampled(finding.count) }
-    (route, states) = finding.route_and_states(dynamics)
-    Pattern { states, route, starts }
+  List.filled_by(findings.size, at => {
+    (route, states) = findings[at].route_and_states(dynamics)
+    Pattern { states, route, starts: counts[at] }
   })
 }
 

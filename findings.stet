@@ -6,7 +6,7 @@ import ./reach { is_final, is_pattern, leads_to }
 import ./rules { State, agrees }
 
 // A search's way of naming a final pattern: these turns lead into it from `start`.
-pub data Finding { start: State, turns: List<Size>, count: Size }
+pub data Finding { start: State, turns: List<Size> }
 
 // Both are worked out from the rules again, so no mistake in a search could make a pattern that
 // isn't closed.
@@ -18,15 +18,6 @@ pub fn Finding.route_and_states(self, dynamics: Dynamics) -> (List<State>, List<
   states = dynamics.reachable(route[route.size - 1])
   proof reach.final_has_pattern(dynamics, states[0], states)
   (route, states)
-}
-
-pub fn highest_first(take findings: List<Finding>) -> List<Finding> {
-  claim is_permutation(result, old findings)
-    and result.sum(finding => finding.count) == (old findings).sum(finding => finding.count)
-  claim every at in 1..result.size { result[at - 1].count >= result[at].count }
-
-  findings.sort_by_int(finding => -finding.count)
-  findings
 }
 
 // The rest of this file defines the terms that the claims use, and has lemmas about them.

@@ -5,13 +5,13 @@ part proofs/forecasts
 import ./chances { Chance, Parts, Range, Share, whole }
 import ./dynamics { Dynamics, HoldError }
 import ./endings { Endings }
-import ./findings { Finding, are_patterns, highest_first, lists_each_once }
+import ./findings { Finding, are_patterns, lists_each_once }
 import ./flows { Effort, lower_bounds }
 import ./naming { is_refused }
 import ./networks { Network }
 import ./odds { Odds, are_odds, are_odds_of, bound_at, is_between }
 import ./options { Options }
-import ./patterns { are_disjoint, describe, is_way_in, value_throughout }
+import ./patterns { are_disjoint, describe, highest_first, is_way_in, value_throughout }
 import ./reach { is_final, leads_to }
 import ./regions { Region, every_start, is_over }
 import ./rules { State, agrees }
@@ -108,7 +108,6 @@ pub fn forecast(network: Network, options: Options, start: Start) -> Forecast
   Forecast { names: network.names, patterns, coverage }
 }
 
-// Here a finding's count is the lower bound of its chance.
 fn complete(dynamics: Dynamics, region: Region) -> (List<Outcome>, ForecastCoverage) {
   proved require region.dynamics == dynamics and obeys_holds(dynamics, region.start)
   claim are_sound(dynamics, region.start, result.0)
@@ -118,22 +117,18 @@ fn complete(dynamics: Dynamics, region: Region) -> (List<Outcome>, ForecastCover
 
   endings = Endings.of(region)
   bounds = lower_bounds(region, endings, Effort {})
-  findings = ways_in(region, endings, bounds)
-  spec found = findings
-  ranked = highest_first(findings)
-  proof finds_patterns(region, endings, bounds, found, ranked)
+  findings = ways_in(region, endings)
+  proof finds_patterns(region, endings, findings)
 
-  total = ranked.sum(finding => finding.count)
-  patterns = outcomes_of(
-    dynamics,
-    region.start,
-    ranked,
-    ranked.map(
-      finding => Chance.range(Range.from_bounds(finding.count, rest: total - finding.count))
-    ),
-  )
-  proof misses_none(dynamics, region.start, ranked, patterns)
-  proof keeps_bounds(region, endings, bounds, found, ranked, patterns)
+  total = bounds.sum()
+  ranges = bounds.map(bound => Chance.range(Range.from_bounds(bound, rest: total - bound)))
+  listed = outcomes_of(dynamics, region.start, findings, ranges)
+  spec found = listed
+  proof misses_none(dynamics, region.start, findings, found)
+  proof keeps_bounds(region, endings, bounds, findings, found)
+
+  patterns = highest_first(listed, pattern => pattern.chance.lower_bound())
+  proof ignores_order(dynamics, region.start, found, patterns)
   proof ranges_hold(dynamics, region.start, patterns)
 
   has_wide_ranges =
@@ -141,13 +136,10 @@ fn complete(dynamics: Dynamics, region: Region) -> (List<Outcome>, ForecastCover
   (patterns, :complete(Reached { states: region.states.size, has_wide_ranges }))
 }
 
-fn ways_in(region: Region, endings: Endings, bounds: [Parts]) -> List<Finding> {
-  proved require bounds.size == endings.entries.size
-  claim are_ways_in(region, endings, bounds, result)
+fn ways_in(region: Region, endings: Endings) -> List<Finding> {
+  claim are_ways_in(region, endings, result)
 
-  var findings = List<Finding>()
-  for at, entry in endings.entries { findings.push(region.way_to(entry, bounds[at])) }
-  findings
+  endings.entries.map(entry => region.way_to(entry))
 }
 
 fn sampled(
@@ -161,10 +153,13 @@ fn sampled(
     and sample.explored <= options.budget
     and is_sample(result.0, sample)
 
-  (findings, sample) = walks.sample(dynamics, start, options.budget, options.seed)
-  ranked = highest_first(findings)
-  shares = ranked.map(finding => Chance.sampled(Share { count: finding.count, runs: sample.runs }))
-  (outcomes_of(dynamics, proof_only(start), ranked, shares), :sample(sample))
+  (findings, run_counts, sample) = walks.sample(dynamics, start, options.budget, options.seed)
+  shares = run_counts.map(count => Chance.sampled(Share { count, runs: sample.runs }))
+  listed = outcomes_of(dynamics, proof_only(start), findings, shares)
+  spec found = listed
+  patterns = highest_first(listed, pattern => pattern.chance.run_count())
+  proof ignores_order(dynamics, start, found, patterns)
+  (patterns, :sample(sample))
 }
 
 fn outcomes_of(

@@ -64,9 +64,19 @@ pub spec fn is_between(odds: Odds, start: [Bool?], least: Int, most: Int) -> Boo
     and whole * starts.sum(state => odds.at(state)) <= most * odds.scale * starts.size
 }
 
-// The total of the bounds of the patterns whose entries have this chance.
-pub spec fn bound_at(odds: Odds, level: Int, dynamics: Dynamics, findings: [Finding]) -> Int {
-  findings.sum(finding => if odds.at(finding.entry(dynamics)) == level { finding.count } else { 0 })
+// The total of the bounds of the patterns whose entries have this chance. Each bound is for the
+// finding at the same position.
+pub spec fn bound_at(
+  odds: Odds,
+  level: Int,
+  dynamics: Dynamics,
+  findings: [Finding],
+  bounds: [Int],
+) -> Int {
+  bound = bounds.last() else return 0
+  last = bounds.size - 1
+  is_counted = findings.get(last) is some(finding) and odds.at(finding.entry(dynamics)) == level
+  bound_at(odds, level, dynamics, findings, bounds[..last]) + if is_counted { bound } else { 0 }
 }
 
 // An ending is at least as likely as the bounds of its patterns say, and so is its opposite.
@@ -82,15 +92,14 @@ pub proof fn bounds_hold(
     are_bounds(region, endings, bounds)
   require findings.size == bounds.size,
     every at, finding in findings {
-      finding.count == bounds[at]
-        and finding.entry(region.dynamics) == region.states[endings.entries[at]]
+      finding.entry(region.dynamics) == region.states[endings.entries[at]]
     }
 
   claim is_between(
     odds,
     region.start,
-    bound_at(odds, odds.scale, region.dynamics, findings),
-    whole - bound_at(odds, 0, region.dynamics, findings),
+    bound_at(odds, odds.scale, region.dynamics, findings, bounds),
+    whole - bound_at(odds, 0, region.dynamics, findings, bounds),
   )
 
   side_holds(region, endings, bounds, findings, odds, false)

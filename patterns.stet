@@ -28,6 +28,15 @@ pub fn names_with(wanted: Bool?, names: [Text], values: [Bool?]) -> Text {
   if found.is_empty() { "nothing" } else { found.join(", ") }
 }
 
+// Ties stay in the order that they were found.
+pub fn highest_first<T: Owned>(take patterns: List<T>, key: fn(T) -> Size) -> List<T> {
+  claim is_permutation(result, old patterns)
+  claim every at in 1..result.size { key(result[at - 1]) >= key(result[at]) }
+
+  patterns.sort_by_int(pattern => -key(pattern))
+  patterns
+}
+
 // The rest of this file defines the terms that the claims use.
 
 // The pattern is closed, lists each state once, and has none that doesn't lead to all the others.

@@ -148,9 +148,9 @@ fn set_of(states: [State]) -> Set<State> {
 }
 
 // Returns a shortest way from a starting state to the state that has this number.
-pub fn Region.way_to(self, number: Size, count: Size) -> Finding {
+pub fn Region.way_to(self, number: Size) -> Finding {
   require number < @states.size
-  claim agrees(result.start, @start) and result.count == count
+  claim agrees(result.start, @start)
   claim result.entry(@dynamics) == @states[number]
 
   var at = number, turns = List<Size>()
@@ -162,7 +162,7 @@ pub fn Region.way_to(self, number: Size, count: Size) -> Finding {
     at = step.from
   }
 
-  Finding { start: @states[at], turns: turns.reversed(), count }
+  Finding { start: @states[at], turns: turns.reversed() }
 }
 
 // Each starting state, once.

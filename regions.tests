@@ -19,7 +19,7 @@ test "a region has what the model can reach, if the budget allows" (seed: Int, u
     expect region.successors[number].map(next => region.states[next])
       == model.next_states(state).filter(next => next != state)
 
-    way = region.way_to(number, 0)
+    way = region.way_to(number)
     expect starts.has(way.start) and way.turns.size == distances[state]
     expect dynamics.route(way.start, way.turns).last() == state
   }

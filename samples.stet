@@ -23,17 +23,20 @@ internal fn Sample.summary(self) -> Text {
   "A sample of {@runs.with_noun("run", "runs")} ({@unfinished.with_commas()} unfinished). Patterns may be missing."
 }
 
-// The runs so far, whose starts all have the `fixed` values. `known` gives each state of the
-// patterns that they've found its pattern's position, so that a later run can stop there.
+// The runs so far, whose starts all have the `fixed` values. For each finding, `run_counts` has the
+// number that ended in its pattern. `known` gives each state of those patterns its finding's
+// position, so that a later run can stop there.
 pub type Tally {
   pub readonly dynamics: ProofOnly<Dynamics>,
   pub readonly fixed: ProofOnly<List<Bool?>>,
   pub readonly findings: List<Finding>,
+  pub readonly run_counts: List<Size>,
   pub readonly known: Map<State, Size>,
   pub readonly sample: Sample,
 }
   // Each run is counted once, for a pattern or as unfinished.
-  claim @findings.sum(finding => finding.count) + @sample.unfinished == @sample.runs
+  claim @run_counts.size == @findings.size
+    and @run_counts.sum() + @sample.unfinished == @sample.runs
 
   // `known` has just the states of the patterns found so far, so none is listed twice.
   claim are_patterns(@dynamics, @fixed, @findings) and is_index(@dynamics, @known, @findings)
@@ -43,6 +46,7 @@ pub fn Tally.new(dynamics: Dynamics, fixed: [Bool?]) -> Tally {
     dynamics: proof_only(dynamics),
     fixed: proof_only(fixed),
     findings: [],
+    run_counts: [],
     known: Map(),
     sample: Sample { runs: 0, unfinished: 0, explored: 0 },
   }
@@ -61,14 +65,12 @@ pub fn Tally.add(edit self, take start: State, take ending: Ending, explored: Si
   @sample.explored += explored
   match take ending {
     :unfinished => @sample.unfinished += 1
-    :known(pattern) => {
-      @findings[pattern].count += 1
-      proof ignores_counts(@dynamics, @fixed, @known, old @findings, @findings)
-    }
+    :known(pattern) => @run_counts[pattern] += 1
     :arrived(arrival) => {
       spec states = arrival.states
       remember(edit @known, arrival.states, @findings.size)
-      @findings.push(Finding { start, turns: arrival.turns, count: 1 })
+      @findings.push(Finding { start, turns: arrival.turns })
+      @run_counts.push(1)
       proof adds_pattern(
         @dynamics,
         @fixed,
@@ -91,10 +93,10 @@ fn remember(edit known: Map<State, Size>, states: [State], pattern: Size) {
 }
 
 // Drops the known states, which may take far more memory than the rest.
-pub fn Tally.finish(take self) -> (List<Finding>, Sample) {
-  claim result.0 == old @findings and result.1 == old @sample
+pub fn Tally.finish(take self) -> (List<Finding>, List<Size>, Sample) {
+  claim result.0 == old @findings and result.1 == old @run_counts and result.2 == old @sample
 
-  (take @findings, @sample)
+  (take @findings, take @run_counts, @sample)
 }
 
 // Draws a value for each node that isn't fixed.

@@ -10,22 +10,23 @@ import ./rules { State }
 import ./runs
 import ./samples { Sample, Tally, random_start }
 
-// Makes runs until they've explored as many states as the budget allows.
+// Makes runs until they've explored as many states as the budget allows. Returns each pattern that
+// was found, and for each the number of runs that ended in it.
 pub fn explore(
   dynamics: Dynamics,
   fixed: [Bool?],
   budget: Size,
   seed: Int,
-) -> (List<Finding>, Sample) {
-  claim result.0.sum(finding => finding.count) + result.1.unfinished == result.1.runs
-  claim result.1.explored == budget and runs.Search.visit.calls.size == budget
+) -> (List<Finding>, List<Size>, Sample) {
+  claim result.1.size == result.0.size and result.1.sum() + result.2.unfinished == result.2.runs
+  claim result.2.explored == budget and runs.Search.visit.calls.size == budget
   claim Dynamics.turns.calls.size <= 2 * budget
   claim are_patterns(dynamics, fixed, result.0)
 
   // Each run is counted for the pattern that it ended in.
-  claim result.1.runs == runs.run.calls.size
-  claim every finding in result.0 {
-    finding.count == runs_into(dynamics, finding.entry(dynamics), runs.run.calls)
+  claim result.2.runs == runs.run.calls.size
+  claim every at, finding in result.0 {
+    result.1[at] == runs_into(dynamics, finding.entry(dynamics), runs.run.calls)
   }
 
   var rng = random.new(seed), tally = Tally.new(dynamics, fixed)
@@ -38,8 +39,8 @@ pub fn explore(
       call.result is some(run) and (run.ending is :unfinished or tally.known.has(run.last))
     }
 
-    invariant every finding in tally.findings {
-      finding.count == runs_into(dynamics, finding.entry(dynamics), runs.run.calls)
+    invariant every at, finding in tally.findings {
+      tally.run_counts[at] == runs_into(dynamics, finding.entry(dynamics), runs.run.calls)
     }
 
     // A run gets half of what's left, so that one huge pattern can't hide all the others.

@@ -14,17 +14,18 @@ import ./runs { Arrival, Ending }
 import ./samples { Sample, Tally, random_start }
 
 // Makes walks from random starting states, within the budget. `start` has none for an unknown node.
+// Returns each pattern that was found, and for each the number of walks that ended in it.
 pub fn sample(
   dynamics: Dynamics,
   start: [Bool?],
   budget: Size,
   seed: Int,
-) -> (List<Finding>, Sample) {
+) -> (List<Finding>, List<Size>, Sample) {
   proved require start.size == dynamics.rules.size
   claim are_patterns(dynamics, start, result.0)
-  claim result.0.sum(finding => finding.count) + result.1.unfinished == result.1.runs
-  claim result.1.explored <= budget and Dynamics.turns.calls.size <= 2 * result.1.explored
-  claim result.1.runs == walk.calls.size
+  claim result.1.size == result.0.size and result.1.sum() + result.2.unfinished == result.2.runs
+  claim result.2.explored <= budget and Dynamics.turns.calls.size <= 2 * result.2.explored
+  claim result.2.runs == walk.calls.size
 
   var rng = random.new(seed), tally = Tally.new(dynamics, start), longest: Size = 1
 

@@ -8,9 +8,10 @@ test "a sample finds only what its start can reach" (seed: Int, update: Update, 
   model = Model.random(seed, update)
   dynamics = dynamics_of(model)
   (start, starts) = model.random_start(seed)
-  (findings, totals) = sample(dynamics, start.values(model.network(), dynamics), budget, seed)
+  (findings, run_counts, totals) =
+    sample(dynamics, start.values(model.network(), dynamics), budget, seed)
   expect totals.explored <= budget and totals.runs >= 1
-  expect findings.sum(finding => finding.count) + totals.unfinished == totals.runs
+  expect run_counts.sum() + totals.unfinished == totals.runs
 
   var patterns = Set<List<State>>()
   for finding in findings {
@@ -30,14 +31,16 @@ test "a sample's shares are the chances under plain random updates" {
   model = if seed < 20 { Model.random_restless(seed) } else { Model.random(seed, :one_at_a_time) }
   dynamics = dynamics_of(model)
   (start, starts) = model.random_start(seed)
-  (findings, totals) = sample(dynamics, start.values(model.network(), dynamics), 100_000, seed)
+  (findings, run_counts, totals) =
+    sample(dynamics, start.values(model.network(), dynamics), 100_000, seed)
   expect totals.runs >= 300 and totals.unfinished <= 3
 
   for pattern, chance in model.chances(starts) {
-    count = findings.sum(finding => {
+    var count = 0
+    for at, finding in findings {
       route = dynamics.route(finding.start, finding.turns)
-      if pattern.has(route[route.size - 1]) { finding.count } else { 0 }
-    })
+      if pattern.has(route[route.size - 1]) { count += run_counts[at] }
+    }
 
     expected = chance * F64(totals.runs)
     spread = (expected * (1.0 - chance).abs()).sqrt()

@@ -8,14 +8,9 @@ spec fn are_patterns_of(dynamics: Dynamics, findings: [Finding], patterns: [Patt
   }
 }
 
-pub proof fn ignores_order(
-  dynamics: Dynamics,
-  fixed: [Bool?],
-  found: [Finding],
-  ranked: [Finding],
-) {
-  require are_patterns(dynamics, fixed, found), is_permutation(ranked, found)
-  claim are_patterns(dynamics, fixed, ranked)
-  claim every finding in ranked { found.has(finding) }
-  claim if is_census(dynamics, fixed, found) { is_census(dynamics, fixed, ranked) }
+proof fn ignores_order(dynamics: Dynamics, found: [Pattern], ranked: [Pattern]) {
+  require are_disjoint(found.map(pattern => pattern.states)), is_permutation(ranked, found)
+  claim are_disjoint(ranked.map(pattern => pattern.states))
+  claim every pattern in ranked { found.has(pattern) }
+  claim if has_every_pattern(dynamics, found) { has_every_pattern(dynamics, ranked) }
 }

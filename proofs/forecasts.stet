@@ -7,20 +7,12 @@ spec fn obeys_holds(dynamics: Dynamics, start: [Bool?]) -> Bool {
     and every node, value in dynamics.held { value is none or start[node] == value }
 }
 
-spec fn are_ways_in(
-  region: Region,
-  endings: Endings,
-  bounds: [Parts],
-  findings: [Finding],
-) -> Bool {
-  findings.size == endings.entries.size
-    and bounds.size == findings.size
-    and every at, finding in findings {
-      agrees(finding.start, region.start)
-        and finding.count == bounds[at]
-        and endings.entries[at] < region.states.size
-        and finding.entry(region.dynamics) == region.states[endings.entries[at]]
-    }
+spec fn are_ways_in(region: Region, endings: Endings, findings: [Finding]) -> Bool {
+  findings.size == endings.entries.size and every at, finding in findings {
+    agrees(finding.start, region.start)
+      and endings.entries[at] < region.states.size
+      and finding.entry(region.dynamics) == region.states[endings.entries[at]]
+  }
 }
 
 spec fn are_outcomes_of(dynamics: Dynamics, findings: [Finding], patterns: [Outcome]) -> Bool {
@@ -40,18 +32,10 @@ spec fn are_all_found(dynamics: Dynamics, start: [Bool?], findings: [Finding]) -
   }
 }
 
-proof fn finds_patterns(
-  region: Region,
-  endings: Endings,
-  bounds: [Parts],
-  found: [Finding],
-  ranked: [Finding],
-) {
-  require endings.are_true(region),
-    are_ways_in(region, endings, bounds, found),
-    is_permutation(ranked, found)
-  claim are_patterns(region.dynamics, region.start, ranked)
-  claim are_all_found(region.dynamics, region.start, ranked)
+proof fn finds_patterns(region: Region, endings: Endings, findings: [Finding]) {
+  require endings.are_true(region), are_ways_in(region, endings, findings)
+  claim are_patterns(region.dynamics, region.start, findings)
+  claim are_all_found(region.dynamics, region.start, findings)
 
   dynamics = region.dynamics
 
@@ -74,26 +58,34 @@ proof fn misses_none(dynamics: Dynamics, start: [Bool?], findings: [Finding], pa
   lists_each_once(dynamics, start, findings, patterns.map(pattern => pattern.states))
 }
 
+proof fn ignores_order(dynamics: Dynamics, start: [Bool?], found: [Outcome], ranked: [Outcome]) {
+  require are_sound(dynamics, start, found), is_permutation(ranked, found)
+  claim are_sound(dynamics, start, ranked)
+  claim if has_every_ending(dynamics, start, found) { has_every_ending(dynamics, start, ranked) }
+  claim if are_lower_bounds(dynamics, start, found) { are_lower_bounds(dynamics, start, ranked) }
+}
+
 proof fn same_bounds(
   dynamics: Dynamics,
   odds: Odds,
   level: Int,
   findings: [Finding],
+  bounds: [Parts],
   patterns: [Outcome],
 ) {
-  require patterns.size == findings.size,
-    every at, pattern in patterns {
-      pattern.states.first() is some(entry)
-        and entry == findings[at].entry(dynamics)
-        and pattern.chance.lower_bound() == findings[at].count
-    }
+  require patterns.size == bounds.size, bounds.size <= findings.size
+  require every at, pattern in patterns {
+    pattern.states.first() is some(entry)
+      and entry == findings[at].entry(dynamics)
+      and pattern.chance.lower_bound() == bounds[at]
+  }
 
   decreases patterns.size
-  claim lower_bound_at(odds, level, patterns) == bound_at(odds, level, dynamics, findings)
+  claim lower_bound_at(odds, level, patterns) == bound_at(odds, level, dynamics, findings, bounds)
 
   last = patterns.size - 1
   if last >= 0 {
-    same_bounds(dynamics, odds, level, findings[..last], patterns[..last])
+    same_bounds(dynamics, odds, level, findings, bounds[..last], patterns[..last])
   }
 }
 
@@ -101,14 +93,13 @@ proof fn keeps_bounds(
   region: Region,
   endings: Endings,
   bounds: [Parts],
-  found: [Finding],
-  ranked: [Finding],
+  findings: [Finding],
   patterns: [Outcome],
 ) {
   require endings.are_true(region), flows.are_bounds(region, endings, bounds)
-  require are_ways_in(region, endings, bounds, found), is_permutation(ranked, found)
-  require are_outcomes_of(region.dynamics, ranked, patterns)
-  require every at, pattern in patterns { pattern.chance.lower_bound() == ranked[at].count }
+  require are_ways_in(region, endings, findings),
+    are_outcomes_of(region.dynamics, findings, patterns)
+  require every at, pattern in patterns { pattern.chance.lower_bound() == bounds[at] }
   claim are_lower_bounds(region.dynamics, region.start, patterns)
 
   dynamics = region.dynamics
@@ -122,9 +113,9 @@ proof fn keeps_bounds(
       )
     }
   } by {
-    odds.bounds_hold(region, endings, bounds, found, given)
-    same_bounds(dynamics, given, given.scale, ranked, patterns)
-    same_bounds(dynamics, given, 0, ranked, patterns)
+    odds.bounds_hold(region, endings, bounds, findings, given)
+    same_bounds(dynamics, given, given.scale, findings, bounds, patterns)
+    same_bounds(dynamics, given, 0, findings, bounds, patterns)
   }
 }
 

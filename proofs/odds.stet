@@ -127,20 +127,21 @@ proof fn value_has_bounds(
   prizes: [Int],
   is_opposite: Bool,
 ) {
-  require findings.size == bounds.size, bounds.size <= prizes.size
-  require every at, finding in findings {
-    finding.count == bounds[at]
+  require bounds.size <= findings.size, bounds.size <= prizes.size
+  require every at, bound in bounds {
+    bound >= 0
       and prizes[at] >= 0
-      and prizes[at] == odds.side(finding.entry(dynamics), is_opposite)
+      and prizes[at] == odds.side(findings[at].entry(dynamics), is_opposite)
   }
 
   decreases bounds.size
-  claim odds.scale * bound_at(odds, if is_opposite { 0 } else { odds.scale }, dynamics, findings)
+  claim odds.scale
+      * bound_at(odds, if is_opposite { 0 } else { odds.scale }, dynamics, findings, bounds)
     <= value(bounds, prizes)
 
   last = bounds.size - 1
   if last >= 0 {
-    value_has_bounds(dynamics, odds, bounds[..last], findings[..last], prizes, is_opposite)
+    value_has_bounds(dynamics, odds, bounds[..last], findings, prizes, is_opposite)
   }
 }
 
@@ -157,12 +158,11 @@ proof fn side_holds(
     are_bounds(region, endings, bounds)
   require findings.size == bounds.size,
     every at, finding in findings {
-      finding.count == bounds[at]
-        and finding.entry(region.dynamics) == region.states[endings.entries[at]]
+      finding.entry(region.dynamics) == region.states[endings.entries[at]]
     }
 
   claim region.start_count * odds.scale
-      * bound_at(odds, if is_opposite { 0 } else { odds.scale }, region.dynamics, findings)
+      * bound_at(odds, if is_opposite { 0 } else { odds.scale }, region.dynamics, findings, bounds)
     <= whole * every_start(region.start).sum(state => odds.side(state, is_opposite))
 
   prizes = prizes_of(odds, region.states, is_opposite)

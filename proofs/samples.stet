@@ -19,34 +19,17 @@ pub spec fn Tally.is_after(self, before: Tally, ending: Ending) -> Bool {
   size = before.findings.size
   @findings.size == size + Int(ending is :arrived(_))
     and (every at, finding in before.findings {
-      @findings[at].entry(@dynamics) == finding.entry(@dynamics)
-        and @findings[at].count == finding.count + Int(ending is :known(pattern) and pattern == at)
+      @findings[at] == finding
+        and @run_counts[at]
+          == before.run_counts[at] + Int(ending is :known(pattern) and pattern == at)
     })
     and (every state: State {
       if before.known.has(state) { @known.get(state) == before.known.get(state) }
     })
     and if ending is :arrived(arrival) {
-      @findings[size].count == 1
+      @run_counts[size] == 1
         and every state in arrival.states { @known.get(state) is some(at) and at == size }
     }
-}
-
-proof fn ignores_counts(
-  dynamics: Dynamics,
-  fixed: [Bool?],
-  known: Map<State, Size>,
-  before: [Finding],
-  after: [Finding],
-) {
-  require are_patterns(dynamics, fixed, before),
-    is_index(dynamics, known, before),
-    before.size == after.size
-  require every at, finding in after {
-    finding.start == before[at].start and finding.turns == before[at].turns
-  }
-
-  claim are_patterns(dynamics, fixed, after) and is_index(dynamics, known, after)
-  claim every at, finding in after { finding.entry(dynamics) == before[at].entry(dynamics) }
 }
 
 proof fn adds_pattern(
