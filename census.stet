@@ -1,16 +1,18 @@
 // Finds every final pattern, by building the graph of all the starting states.
 //
-// The graph and the searches here aren't proved. `fates.count_starts` confirms what they find.
+// The graph and the searches here aren't proved. `Fates.of` confirms what they find.
 
 import graph { Graph }
 import ./dynamics { Dynamics }
-import ./fates
+import ./fates { Fate, Fates, final_components }
 import ./findings { Finding, are_patterns }
 import ./forcing { is_trap }
 import ./reach { leads_to }
 import ./reports { Complete }
 import ./rules { State, agrees }
-import ./space { Space, after_is_update, starting_state, starts_into }
+import ./space {
+  Space, after_is_update, counts_starts, numbers_each_once, starting_state, starts_into,
+}
 
 // Returns each pattern, and for each the number of starts that can end nowhere else.
 pub fn explore(dynamics: Dynamics, fixed: [Bool?]) -> (List<Finding>, List<Size>, Complete) {
@@ -37,7 +39,15 @@ pub fn explore(dynamics: Dynamics, fixed: [Bool?]) -> (List<Finding>, List<Size>
     entries.push(entry)
   }
 
-  (start_counts, undecided) = fates.count_starts(space, sources, entries)
+  proof numbers_each_once(space)
+  fates = Fates.of(space, sources, entries)
+  (start_counts, undecided) = count_starts(fates.by_number, entries.size)
+  prove every at, entry in entries {
+    start_counts[at] == starts_into(dynamics, fixed, starting_state(fixed, entry))
+  } by {
+    counts_starts(space, fates, at)
+  }
+
   prove are_patterns(dynamics, fixed, findings)
   prove is_census(dynamics, fixed, findings)
   (findings, start_counts, Complete { starts: space.changes.size, undecided })
@@ -50,6 +60,21 @@ pub spec fn is_census(dynamics: Dynamics, fixed: [Bool?], findings: [Finding]) -
       any finding in findings { leads_to(dynamics, start, finding.entry(dynamics)) }
     }
   }
+}
+
+// Returns the number of states that end in each pattern, and the number that are undecided.
+fn count_starts(fates: [Fate?], pattern_count: Size) -> (List<Size>, Size) {
+  claim result.0.size == pattern_count and result.0.sum() + result.1 == fates.size
+  claim every at, count in result.0 {
+    count == fates.count(fate => fate is :ends_in(pattern) and pattern == at)
+  }
+
+  var counts = List<Size>.filled(pattern_count, 0), undecided: Size = 0
+  for fate in fates {
+    if fate is :ends_in(pattern) { counts[pattern] += 1 } else { undecided += 1 }
+  }
+
+  (counts, undecided)
 }
 
 // A steady state has no edges.
@@ -67,21 +92,6 @@ fn updates_of(space: Space) -> Graph {
       }
     }
   })
-}
-
-// Returns the members of each component that no edge leaves. Those are the final patterns.
-pub fn final_components(updates: Graph) -> List<List<u32>> {
-  components = updates.strongly_connected_components()
-  var finals = List<List<u32>>()
-  for component in 0..components.count {
-    members = components.members(component)
-    is_closed = members.all(
-      member => updates.successors(member).all(target => components.labels[target] == component)
-    )
-    if is_closed { finals.push(members) }
-  }
-
-  finals
 }
 
 // Returns a route's turns, and the number of the state that they lead to.

@@ -6,7 +6,7 @@
 part proofs/endings
 
 import graph { Graph }
-import ./census { final_components }
+import ./fates { final_components }
 import ./reach { ends_only_in, is_final, leads_to }
 import ./regions { Region, are_successors }
 import ./rules { State }

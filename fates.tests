@@ -1,4 +1,5 @@
 import ./inner_helpers { toggle_dynamics }
+import ./space { Space }
 
 // States 1 and 2 are steady, and 0 and 3 lead to both.
 fn toggle_space() -> Space { Space.new(toggle_dynamics(:one_at_a_time), [none, none]) }
@@ -6,11 +7,13 @@ fn toggle_space() -> Space { Space.new(toggle_dynamics(:one_at_a_time), [none, n
 const toggle_sources: List<List<Int>> = [[], [0, 3], [0, 3], []]
 
 fn is_accepted(sources: [List<Int>], entries: [Size]) -> Bool {
-  is_settled(toggle_space(), entries, spread(toggle_space(), Graph.of_lists(sources), entries))
+  by_number = spread(toggle_space(), Graph.of_lists(sources), entries)
+  Fates { entries, by_number }.is_settled(toggle_space())
 }
 
-test "the right patterns are accepted and counted" {
-  expect count_starts(toggle_space(), Graph.of_lists(toggle_sources), [1, 2]) == ([1, 1], 2)
+test "the right patterns are accepted, and each state gets its fate" {
+  expect Fates.of(toggle_space(), Graph.of_lists(toggle_sources), [1, 2]).by_number
+    == [:undecided, :ends_in(0), :ends_in(1), :undecided]
 }
 
 test "a pattern that's missing, repeated or not final is refused" {

@@ -3,6 +3,7 @@
 part proofs/space
 
 import ./dynamics { Dynamics, Update }
+import ./fates { Fate, Fates, Numbering, has_fate, is_fate_kept }
 import ./forcing { is_trap }
 import ./reach { ends_only_in }
 import ./rules { State, agrees }
@@ -93,6 +94,39 @@ pub fn Space.after(self, number: Size, bit: Size) -> Size {
 
   changes = Int(@changes[number])
   number ^ if @update is :together { changes } else { changes & (1 << bit) }
+}
+
+pub Space is Numbering {
+  spec fn allowed(self) -> Dynamics { @dynamics }
+
+  spec fn numbered(self) -> [[Bool]] {
+    range_list(0, @changes.size).map(number => starting_state(@fixed, number))
+  }
+
+  fn state_count(self) -> Size { @changes.size }
+
+  fn has_update(self, from: Size, to: Size) -> Bool {
+    bit = (from ^ to).trailing_zeros()
+    next = @after(from, bit)
+    proof after_is_update(self, from, bit)
+    proof reach.leads_by_turn(@dynamics, starting_state(@fixed, from), @free[bit])
+    next == to
+  }
+
+  fn keeps_fate(self, number: Size, fates: [Fate?]) -> Bool {
+    fate = fates[number]
+    for bit in 0..@free.size {
+      invariant every done in 0..bit {
+        fates.get(@numbered_after(number, done)) is some(next) and next == fate
+      }
+
+      if fates[@after(number, bit)] != fate { return false }
+      if @update is :together { break }  // Any node's turn is everyone's.
+    }
+
+    proof covers_every_turn(self, fates, number)
+    true
+  }
 }
 
 // The starting states are numbered from 0 up to 2 to the power of the number of free nodes. The

@@ -59,7 +59,7 @@ pub proof fn after_is_update(space: Space, number: Int, bit: Int) {
 }
 
 // Any turn either changes nothing, or does what some free node's turn does.
-pub proof fn update_is_after(space: Space, number: Int, turn: Int) {
+proof fn update_is_after(space: Space, number: Int, turn: Int) {
   require 0 <= number < space.changes.size, 0 <= turn < space.fixed.size
 
   spec state = starting_state(space.fixed, number)
@@ -100,7 +100,7 @@ proof fn number_has_bits(state: [Bool], free: [Size], count: Size) {
 }
 
 // No starting state is left out.
-pub proof fn has_number(space: Space, state: [Bool]) {
+proof fn has_number(space: Space, state: [Bool]) {
   require agrees(state, space.fixed)
   claim any number in 0..space.changes.size { state == starting_state(space.fixed, number) }
 
@@ -109,7 +109,7 @@ pub proof fn has_number(space: Space, state: [Bool]) {
 }
 
 // No starting state has two numbers.
-pub proof fn has_one_number(space: Space, one: Int, other: Int) {
+proof fn has_one_number(space: Space, one: Int, other: Int) {
   require 0 <= one < space.changes.size, 0 <= other < space.changes.size
   require starting_state(space.fixed, one) == starting_state(space.fixed, other)
   claim one == other
@@ -121,4 +121,58 @@ proof fn same_bits(one: u32, other: u32, count: Size) {
   require count <= 30, one < 1 << count, other < 1 << count
   require every bit in 0..30 { bit >= count or is_set(one, bit) == is_set(other, bit) }
   claim one == other by bits
+}
+
+pub proof fn numbers_each_once(space: Space) {
+  claim space.numbered().all_distinct(state => state)
+  claim every state: State {
+    if agrees(state, space.fixed) { space.numbered().has(state) }
+  } by {
+    has_number(space, state)
+  }
+
+  prove every one in 0..space.changes.size {
+    every other in 0..space.changes.size {
+      if starting_state(space.fixed, one) == starting_state(space.fixed, other) { one == other }
+    }
+  } by {
+    has_one_number(space, one, other)
+  }
+}
+
+pub proof fn counts_starts(space: Space, fates: Fates, at: Int) {
+  require fates.are_true(space.dynamics, space.numbered()), 0 <= at < fates.entries.size
+  claim fates.by_number.count(fate => fate is :ends_in(pattern) and pattern == at)
+    == starts_into(space.dynamics, space.fixed, starting_state(space.fixed, fates.entries[at]))
+}
+
+// If the free nodes' turns keep a state's fate, every turn does.
+proof fn covers_every_turn(space: Space, fates: [Fate?], number: Int) {
+  require 0 <= number < space.changes.size, number < fates.size
+  require every bit in 0..space.free.size {
+    fates.get(space.numbered_after(number, bit)) is some(next) and next == fates[number]
+  }
+
+  claim is_fate_kept(space.dynamics, space.numbered(), fates, number)
+
+  (states, state) = (space.numbered(), starting_state(space.fixed, number))
+  prove states[number] == state
+  prove every bit in 0..space.free.size {
+    has_fate(
+      states,
+      fates,
+      starting_state(space.fixed, space.numbered_after(number, bit)),
+      fates[number],
+    )
+  } by {
+    after_is_update(space, number, bit)
+    prove states[space.numbered_after(number, bit)]
+      == starting_state(space.fixed, space.numbered_after(number, bit))
+  }
+
+  prove every turn in 0..space.fixed.size {
+    has_fate(states, fates, space.dynamics.updated(state, turn), fates[number])
+  } by {
+    update_is_after(space, number, turn)
+  }
 }
