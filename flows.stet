@@ -9,7 +9,7 @@ part proofs/flows
 
 import graph { Graph }
 import ./chances { Parts, whole }
-import ./endings { Endings }
+import ./fates { Fates }
 import ./regions { Region }
 
 // What flows is counted far more finely than a range, since a leap multiplies its rounding.
@@ -22,16 +22,16 @@ const all_units = units_in_part * whole
 pub data Effort { passes: Size = 500, spare_updates: Size = 200_000_000 }
 
 // Returns a lower bound for each of the entries.
-pub fn lower_bounds(region: Region, endings: Endings, limit: Effort) -> List<Parts> {
-  proved require endings.are_true(region)
-  claim are_bounds(region, endings, result)
+pub fn lower_bounds(region: Region, fates: Fates, limit: Effort) -> List<Parts> {
+  proved require fates.are_true(region.dynamics, region.states)
+  claim are_bounds(region, fates, result)
 
   each_start = all_units / region.start_count
   var flow = List<Units>.filled(region.states.size, 0), effort = limit
   flow[..region.start_count].fill(each_start)
   spec first = flow
 
-  groups = undecided_groups(region, endings)
+  groups = undecided_groups(region, fates)
   loop_count = groups.count(group => group.size > 1)
   for group in groups {
     // This is why the bounds hold, however much or little of the work gets done.
@@ -44,29 +44,29 @@ pub fn lower_bounds(region: Region, endings: Endings, limit: Effort) -> List<Par
     }
   }
 
-  arrived = tally(endings, flow)
+  arrived = tally(fates, flow)
   bounds = arrived.map(units => Parts(units / units_in_part))
   prove every prizes: Prizes {
-    if are_fair(region, prizes) and follow(endings, prizes) {
-      is_covered(region, endings, bounds, prizes)
+    if are_fair(region, prizes) and follow(fates, prizes) {
+      is_covered(region, fates, bounds, prizes)
     }
   } by {
-    covers(region, endings, each_start, first, flow, arrived, bounds, prizes)
+    covers(region, fates, each_start, first, flow, arrived, bounds, prizes)
   }
 
   bounds
 }
 
-// Adds up what's in each pattern's decided states.
-fn tally(endings: Endings, flow: [Units]) -> List<Units> {
-  proved require flow.size == endings.decided.size
-  claim is_tally(endings, flow, result)
+// Adds up what's in the states that can end only in each pattern.
+fn tally(fates: Fates, flow: [Units]) -> List<Units> {
+  proved require flow.size == fates.by_number.size
+  claim is_tally(fates, flow, result)
 
-  var arrived = List<Units>.filled(endings.entries.size, 0)
-  for number, decided in endings.decided {
+  var arrived = List<Units>.filled(fates.entries.size, 0)
+  for number, fate in fates.by_number {
     spec before = arrived
-    if decided is some(pattern) { arrived[pattern] += flow[number] }
-    proof tallies(endings, flow, number, before, arrived)
+    if fate is :ends_in(pattern) { arrived[pattern] += flow[number] }
+    proof tallies(fates, flow, number, before, arrived)
   }
 
   arrived
@@ -74,7 +74,7 @@ fn tally(endings: Endings, flow: [Units]) -> List<Units> {
 
 // Returns the undecided states, in groups that each lead to all of their own members. Nothing flows
 // back to an earlier group, and within one, most updates lead to a later member.
-fn undecided_groups(region: Region, endings: Endings) -> List<List<u32>> {
+fn undecided_groups(region: Region, fates: Fates) -> List<List<u32>> {
   updates = Graph.of_u32_lists(region.successors)
   components = updates.strongly_connected_components()
   var groups = List.filled(components.count, List<u32>())
@@ -82,7 +82,7 @@ fn undecided_groups(region: Region, endings: Endings) -> List<List<u32>> {
   // allow(slow-guard): The starts are checked once, which costs less than the search from them.
   order = updates.postorder(List.filled_by(region.start_count, start => start))
   for number in reverse order {
-    if endings.decided[number] is none { groups[components.labels[number]].push(number) }
+    if fates.by_number[number] is :undecided { groups[components.labels[number]].push(number) }
   }
 
   groups.retain(group => not group.is_empty())
@@ -211,17 +211,17 @@ pub spec fn are_fair(region: Region, prizes: Prizes) -> Bool {
   }
 }
 
-// A decided state has the prize of its pattern's entry.
-pub spec fn follow(endings: Endings, prizes: Prizes) -> Bool {
-  prizes.of.size == endings.decided.size and every number, decided in endings.decided {
+// A state that can end in only one pattern has the prize of that pattern's entry.
+pub spec fn follow(fates: Fates, prizes: Prizes) -> Bool {
+  prizes.of.size == fates.by_number.size and every number, fate in fates.by_number {
     prizes.of[number] >= 0
-      and if decided is some(pattern) { won(endings, prizes).get(pattern) == prizes.of[number] }
+      and if fate is :ends_in(pattern) { won(fates, prizes).get(pattern) == prizes.of[number] }
   }
 }
 
 // Each pattern's prize.
-pub spec fn won(endings: Endings, prizes: Prizes) -> [Int] {
-  endings.entries.map(entry => prizes.of.get(entry) else 0)
+pub spec fn won(fates: Fates, prizes: Prizes) -> [Int] {
+  fates.entries.map(entry => prizes.of.get(entry) else 0)
 }
 
 pub spec fn total(numbers: [u32], prizes: [Int]) -> Int {
@@ -230,16 +230,16 @@ pub spec fn total(numbers: [u32], prizes: [Int]) -> Int {
 
 // If each pattern were reached with the chance of its bound, the prize would be no more than the
 // average of the starting states' own.
-pub spec fn is_covered(region: Region, endings: Endings, bounds: [Parts], prizes: Prizes) -> Bool {
+pub spec fn is_covered(region: Region, fates: Fates, bounds: [Parts], prizes: Prizes) -> Bool {
   prizes.of.size == region.states.size
-    and region.start_count * value(bounds, won(endings, prizes))
+    and region.start_count * value(bounds, won(fates, prizes))
       <= whole * prizes.of[..region.start_count].sum()
 }
 
-pub spec fn are_bounds(region: Region, endings: Endings, bounds: [Parts]) -> Bool {
-  bounds.size == endings.entries.size and every prizes: Prizes {
-    if are_fair(region, prizes) and follow(endings, prizes) {
-      is_covered(region, endings, bounds, prizes)
+pub spec fn are_bounds(region: Region, fates: Fates, bounds: [Parts]) -> Bool {
+  bounds.size == fates.entries.size and every prizes: Prizes {
+    if are_fair(region, prizes) and follow(fates, prizes) {
+      is_covered(region, fates, bounds, prizes)
     }
   }
 }

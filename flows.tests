@@ -10,13 +10,13 @@ fn bounds_and_chances(seed: Int, effort: Effort) -> List<(F64, F64)> {
   (start, starts) = model.random_start(seed)
   region =
     Region.within(128, dynamics, start.values(model.network(), dynamics)) else panic("it has room")
-  endings = Endings.of(region)
-  bounds = lower_bounds(region, endings, effort)
+  fates = region.fates()
+  bounds = lower_bounds(region, fates, effort)
   expect bounds.sum() <= whole
 
   chances = model.chances(starts)
   List.filled_by(bounds.size, at => {
-    pattern = dynamics.reachable(region.states[endings.entries[at]]).sorted()
+    pattern = dynamics.reachable(region.states[fates.entries[at]]).sorted()
     (F64(bounds[at]) / F64(whole), chances[pattern])
   })
 }

@@ -4,7 +4,7 @@ part proofs/forecasts
 
 import ./chances { Chance, Parts, Range, Share, whole }
 import ./dynamics { Dynamics, HoldError }
-import ./endings { Endings }
+import ./fates { Fates }
 import ./findings { Finding, are_patterns, lists_each_once }
 import ./flows { Effort, lower_bounds }
 import ./naming { is_refused }
@@ -115,17 +115,17 @@ fn complete(dynamics: Dynamics, region: Region) -> (List<Outcome>, ForecastCover
     and reached.states == region.states.size
     and is_complete(dynamics, region.start, result.0, reached)
 
-  endings = Endings.of(region)
-  bounds = lower_bounds(region, endings, Effort {})
-  findings = ways_in(region, endings)
-  proof finds_patterns(region, endings, findings)
+  fates = region.fates()
+  bounds = lower_bounds(region, fates, Effort {})
+  findings = ways_in(region, fates)
+  proof finds_patterns(region, fates, findings)
 
   total = bounds.sum()
   ranges = bounds.map(bound => Chance.range(Range.from_bounds(bound, rest: total - bound)))
   listed = outcomes_of(dynamics, region.start, findings, ranges)
   spec found = listed
   proof misses_none(dynamics, region.start, findings, found)
-  proof keeps_bounds(region, endings, bounds, findings, found)
+  proof keeps_bounds(region, fates, bounds, findings, found)
 
   patterns = highest_first(listed, pattern => pattern.chance.lower_bound())
   proof ignores_order(dynamics, region.start, found, patterns)
@@ -136,10 +136,10 @@ fn complete(dynamics: Dynamics, region: Region) -> (List<Outcome>, ForecastCover
   (patterns, :complete(Reached { states: region.states.size, has_wide_ranges }))
 }
 
-fn ways_in(region: Region, endings: Endings) -> List<Finding> {
-  claim are_ways_in(region, endings, result)
+fn ways_in(region: Region, fates: Fates) -> List<Finding> {
+  claim are_ways_in(region, fates, result)
 
-  endings.entries.map(entry => region.way_to(entry))
+  fates.entries.map(entry => region.way_to(entry))
 }
 
 fn sampled(

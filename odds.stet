@@ -4,7 +4,7 @@ part proofs/odds
 
 import ./chances { Parts, whole }
 import ./dynamics { Dynamics }
-import ./endings { Endings }
+import ./fates { Fates }
 import ./findings { Finding }
 import ./flows { Prizes, are_bounds, are_fair, follow, is_covered, total, value, won }
 import ./reach { ends_only_in, is_final, leads_to }
@@ -82,17 +82,17 @@ pub spec fn bound_at(
 // An ending is at least as likely as the bounds of its patterns say, and so is its opposite.
 pub proof fn bounds_hold(
   region: Region,
-  endings: Endings,
+  fates: Fates,
   bounds: [Parts],
   findings: [Finding],
   odds: Odds,
 ) {
   require are_odds(region.dynamics, odds),
-    endings.are_true(region),
-    are_bounds(region, endings, bounds)
+    fates.are_true(region.dynamics, region.states),
+    are_bounds(region, fates, bounds)
   require findings.size == bounds.size,
     every at, finding in findings {
-      finding.entry(region.dynamics) == region.states[endings.entries[at]]
+      finding.entry(region.dynamics) == region.states[fates.entries[at]]
     }
 
   claim is_between(
@@ -102,8 +102,8 @@ pub proof fn bounds_hold(
     whole - bound_at(odds, 0, region.dynamics, findings, bounds),
   )
 
-  side_holds(region, endings, bounds, findings, odds, false)
-  side_holds(region, endings, bounds, findings, odds, true)
+  side_holds(region, fates, bounds, findings, odds, false)
+  side_holds(region, fates, bounds, findings, odds, true)
   starts = every_start(region.start)
   sum_same(starts, state => odds.side(state, false), state => odds.at(state))
   opposite_sum(odds, starts)

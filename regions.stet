@@ -2,7 +2,9 @@
 
 part proofs/regions
 
+import graph { Graph }
 import ./dynamics { Dynamics }
+import ./fates { Fate, Fates, Numbering, final_components, has_fate, is_fate_kept, is_way }
 import ./findings { Finding }
 import ./options { Budget, fits }
 import ./reach
@@ -163,6 +165,37 @@ pub fn Region.way_to(self, number: Size) -> Finding {
   }
 
   Finding { start: @states[at], turns: turns.reversed() }
+}
+
+// Finds the final patterns. Each one's entry is its nearest state, and the nearest come first.
+pub fn Region.fates(self) -> Fates {
+  claim result.are_true(@dynamics, @states)
+
+  updates = Graph.of_u32_lists(@successors)
+  entries = final_components(updates)
+    .map(members => Size(members.min() else panic("a component has members")))
+    .sorted()
+  Fates.of(self, updates.reversed(), entries)
+}
+
+pub Region is Numbering {
+  spec fn allowed(self) -> Dynamics { @dynamics }
+  spec fn numbered(self) -> [[Bool]] { @states }
+
+  fn state_count(self) -> Size { @states.size }
+
+  fn has_update(self, from: Size, to: Size) -> Bool {
+    successors = @successors[from]
+    proof leads_to_successors(self, from)
+    successors.any(next => next == to)
+  }
+
+  fn keeps_fate(self, number: Size, fates: [Fate?]) -> Bool {
+    fate = fates[number]
+    if @successors[number].any(next => fates[next] != fate) { return false }
+    proof covers_every_turn(self, fates, number)
+    true
+  }
 }
 
 // Each starting state, once.

@@ -95,25 +95,23 @@ proof fn leaps_fairly(
   }
 }
 
-spec fn is_tally(endings: Endings, flow: [Units], arrived: [Units]) -> Bool {
-  arrived.size == endings.entries.size and every prizes: Prizes {
-    if follow(endings, prizes) {
-      value(arrived, won(endings, prizes)) <= value(flow, prizes.of)
-    }
+spec fn is_tally(fates: Fates, flow: [Units], arrived: [Units]) -> Bool {
+  arrived.size == fates.entries.size and every prizes: Prizes {
+    if follow(fates, prizes) { value(arrived, won(fates, prizes)) <= value(flow, prizes.of) }
   }
 }
 
-proof fn tallies(endings: Endings, flow: [Units], number: Int, before: [Units], after: [Units]) {
-  require flow.size == endings.decided.size,
+proof fn tallies(fates: Fates, flow: [Units], number: Int, before: [Units], after: [Units]) {
+  require flow.size == fates.by_number.size,
     0 <= number < flow.size,
-    is_tally(endings, flow[..number], before)
-  require if endings.decided[number] is some(pattern) {
+    is_tally(fates, flow[..number], before)
+  require if fates.by_number[number] is :ends_in(pattern) {
     is_raised(before, after, pattern, flow[number])
   } else {
     after == before
   }
 
-  claim is_tally(endings, flow[..number + 1], after)
+  claim is_tally(fates, flow[..number + 1], after)
 }
 
 proof fn first_value(first: [Int], count: Int, each: Int, prizes: [Int]) {
@@ -141,7 +139,7 @@ proof fn rounds_down(bounds: [Int], arrived: [Int], prizes: [Int]) {
 
 proof fn covers(
   region: Region,
-  endings: Endings,
+  fates: Fates,
   each_start: Int,
   first: [Units],
   last: [Units],
@@ -149,22 +147,22 @@ proof fn covers(
   bounds: [Parts],
   prizes: Prizes,
 ) {
-  require are_fair(region, prizes), follow(endings, prizes), first.size == region.states.size
+  require are_fair(region, prizes), follow(fates, prizes), first.size == region.states.size
   require each_start * region.start_count <= all_units
   require every at, units in first {
     units == if at < region.start_count { each_start } else { 0 }
   }
 
   require gains_nothing(region, first, last),
-    is_tally(endings, last, arrived),
+    is_tally(fates, last, arrived),
     bounds.size == arrived.size
   require every at, bound in bounds { bound * units_in_part <= arrived[at] }
-  claim is_covered(region, endings, bounds, prizes)
+  claim is_covered(region, fates, bounds, prizes)
 
   first_value(first, region.start_count, each_start, prizes.of)
-  rounds_down(bounds, arrived, won(endings, prizes))
+  rounds_down(bounds, arrived, won(fates, prizes))
   (count, sum) = (region.start_count, prizes.of[..region.start_count].sum())
-  prove count * units_in_part * value(bounds, won(endings, prizes))
+  prove count * units_in_part * value(bounds, won(fates, prizes))
     <= count * each_start * sum
     <= all_units * sum
 }

@@ -7,11 +7,11 @@ spec fn obeys_holds(dynamics: Dynamics, start: [Bool?]) -> Bool {
     and every node, value in dynamics.held { value is none or start[node] == value }
 }
 
-spec fn are_ways_in(region: Region, endings: Endings, findings: [Finding]) -> Bool {
-  findings.size == endings.entries.size and every at, finding in findings {
+spec fn are_ways_in(region: Region, fates: Fates, findings: [Finding]) -> Bool {
+  findings.size == fates.entries.size and every at, finding in findings {
     agrees(finding.start, region.start)
-      and endings.entries[at] < region.states.size
-      and finding.entry(region.dynamics) == region.states[endings.entries[at]]
+      and fates.entries[at] < region.states.size
+      and finding.entry(region.dynamics) == region.states[fates.entries[at]]
   }
 }
 
@@ -32,8 +32,8 @@ spec fn are_all_found(dynamics: Dynamics, start: [Bool?], findings: [Finding]) -
   }
 }
 
-proof fn finds_patterns(region: Region, endings: Endings, findings: [Finding]) {
-  require endings.are_true(region), are_ways_in(region, endings, findings)
+proof fn finds_patterns(region: Region, fates: Fates, findings: [Finding]) {
+  require fates.are_true(region.dynamics, region.states), are_ways_in(region, fates, findings)
   claim are_patterns(region.dynamics, region.start, findings)
   claim are_all_found(region.dynamics, region.start, findings)
 
@@ -91,14 +91,13 @@ proof fn same_bounds(
 
 proof fn keeps_bounds(
   region: Region,
-  endings: Endings,
+  fates: Fates,
   bounds: [Parts],
   findings: [Finding],
   patterns: [Outcome],
 ) {
-  require endings.are_true(region), flows.are_bounds(region, endings, bounds)
-  require are_ways_in(region, endings, findings),
-    are_outcomes_of(region.dynamics, findings, patterns)
+  require fates.are_true(region.dynamics, region.states), flows.are_bounds(region, fates, bounds)
+  require are_ways_in(region, fates, findings), are_outcomes_of(region.dynamics, findings, patterns)
   require every at, pattern in patterns { pattern.chance.lower_bound() == bounds[at] }
   claim are_lower_bounds(region.dynamics, region.start, patterns)
 
@@ -113,7 +112,7 @@ proof fn keeps_bounds(
       )
     }
   } by {
-    odds.bounds_hold(region, endings, bounds, findings, given)
+    odds.bounds_hold(region, fates, bounds, findings, given)
     same_bounds(dynamics, given, given.scale, findings, bounds, patterns)
     same_bounds(dynamics, given, 0, findings, bounds, patterns)
   }

@@ -147,18 +147,18 @@ proof fn value_has_bounds(
 
 proof fn side_holds(
   region: Region,
-  endings: Endings,
+  fates: Fates,
   bounds: [Parts],
   findings: [Finding],
   odds: Odds,
   is_opposite: Bool,
 ) {
   require are_odds(region.dynamics, odds),
-    endings.are_true(region),
-    are_bounds(region, endings, bounds)
+    fates.are_true(region.dynamics, region.states),
+    are_bounds(region, fates, bounds)
   require findings.size == bounds.size,
     every at, finding in findings {
-      finding.entry(region.dynamics) == region.states[endings.entries[at]]
+      finding.entry(region.dynamics) == region.states[fates.entries[at]]
     }
 
   claim region.start_count * odds.scale
@@ -173,9 +173,9 @@ proof fn side_holds(
     is_average(region, odds, number, is_opposite)
   }
 
-  prove follow(endings, prizes)
-  prove is_covered(region, endings, bounds, prizes)
-  value_has_bounds(region.dynamics, odds, bounds, findings, won(endings, prizes), is_opposite)
+  prove follow(fates, prizes)
+  prove is_covered(region, fates, bounds, prizes)
+  value_has_bounds(region.dynamics, odds, bounds, findings, won(fates, prizes), is_opposite)
   prove prizes.of[..region.start_count]
     == every_start(region.start).map(state => odds.side(state, is_opposite))
 }

@@ -198,3 +198,25 @@ pub proof fn stays_in_region(region: Region, first: State, to: State) {
 
   reach.stays_inside(region.dynamics, region.states, first, to)
 }
+
+proof fn leads_to_successors(region: Region, from: Int) {
+  require 0 <= from < region.states.size
+  claim every next in region.successors[from] { is_way(region.dynamics, region.states, from, next) }
+
+  (dynamics, state) = (region.dynamics, region.states[from])
+  prove every turn in 0..state.size {
+    reach.leads_to(dynamics, state, dynamics.updated(state, turn))
+  } by {
+    reach.leads_by_turn(dynamics, state, turn)
+  }
+}
+
+// If a state's successors keep its fate, every turn does.
+proof fn covers_every_turn(region: Region, fates: [Fate?], number: Int) {
+  require 0 <= number < region.states.size, number < fates.size
+  require every next in region.successors[number] {
+    next < fates.size and fates[next] == fates[number]
+  }
+
+  claim is_fate_kept(region.dynamics, region.states, fates, number)
+}
