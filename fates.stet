@@ -17,12 +17,14 @@ import ./rules { State }
 // needs only a number's bits for a state, and stores none. A forecast has just the states that its
 // start can reach, of any number of nodes, so its Region has to list them and their successors.
 pub trait Numbering {
+  // For the claims: the updates that are allowed, and the states in the order of their numbers.
   spec allowed(self) -> Dynamics
   spec numbered(self) -> [[Bool]]
 
   state_count(self) -> Size
     claim result == @numbered().size
 
+  // Whether an update takes one state to the other. This checks an edge of the graph.
   has_update(self, from: Size, to: Size) -> Bool
     claim if result { is_way(@allowed(), @numbered(), from, to) }
 
@@ -35,8 +37,8 @@ pub trait Numbering {
 // Where a state ends. A pattern is given by its position in the list of entries.
 pub type Fate = ends_in(u32) | undecided
 
-// `entries` has the number of a state in each final pattern. Every state has a fate in `by_number`,
-// which is the list that the search filled in.
+// `entries` has the number of a state in each final pattern. `by_number` has each state's fate. One
+// is none only until the search reaches it, and a second list without that would cost memory.
 pub data Fates { entries: List<Size>, by_number: List<Fate?> }
 
 // Returns the members of each component that no edge leaves. Those are the final patterns.

@@ -8,8 +8,8 @@ import ./rules { State, agrees }
 // A search's way of naming a final pattern: these turns lead into it from `start`.
 pub data Finding { start: State, turns: List<Size> }
 
-// Both are worked out from the rules again, so no mistake in a search could make a pattern that
-// isn't closed.
+// The route and the states are worked out from the rules again, so no mistake in a search could
+// make a pattern that isn't closed.
 pub fn Finding.route_and_states(self, dynamics: Dynamics) -> (List<State>, List<State>) {
   proved require agrees(@start, dynamics.held) and is_final(dynamics, @entry(dynamics))
   claim @is_spelled_out(dynamics, result.0, result.1)

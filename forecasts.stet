@@ -13,7 +13,7 @@ import ./odds { Odds, are_odds, are_odds_of, bound_at, is_between }
 import ./options { Options }
 import ./patterns { are_disjoint, describe, highest_first, is_way_in, value_throughout }
 import ./reach { is_final, leads_to }
-import ./regions { Region, every_start, is_over }
+import ./regions { Region, is_over }
 import ./rules { State, agrees }
 import ./samples { Sample }
 import ./starts { Start, StartError }

@@ -4,12 +4,10 @@ part proofs/goals
 
 import ./chances { Chance, Range, Share, whole }
 import ./dynamics { Dynamics }
-import ./forecasts {
-  Forecast, Outcome, lower_bound_at, are_lower_bounds, are_sound, has_every_ending, is_forecast,
-}
+import ./forecasts { Forecast, Outcome, lower_bound_at, are_sound, has_every_ending, is_forecast }
 import ./naming { are_named, first_unknown, first_with_both, is_refused, named_values }
 import ./networks { Network }
-import ./odds { Odds, are_odds_of, can_end_in, is_between }
+import ./odds { Odds, are_odds_of, is_between }
 import ./reach { is_final, leads_to }
 import ./regions { every_start }
 import ./rules { State, agrees }

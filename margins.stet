@@ -31,8 +31,8 @@ pub proof fn is_worth_its_mark(one: Chance, other: Chance, margin: Margin) {
     and other.figure() is some(lower)
     and upper >= lower + 10 * margin
 
-  // If either range is wide, so are the true chances, wherever in the ranges they lie. They're
-  // written as `high` and `low` out of the same `scale`.
+  // If either range is wide, the true chances are the margin apart too, wherever in the ranges they
+  // lie. They're written as `high` and `low` out of the same `scale`.
   claim if one is :range(upper)
       and other is :range(lower)
       and not (upper.is_narrow() and lower.is_narrow()) {

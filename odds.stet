@@ -6,7 +6,7 @@ import ./chances { Parts, whole }
 import ./dynamics { Dynamics }
 import ./fates { Fates }
 import ./findings { Finding }
-import ./flows { Prizes, are_bounds, are_fair, follow, is_covered, total, value, won }
+import ./flows { Prizes, are_bounds, follow, is_covered, total, value, won }
 import ./reach { ends_only_in, is_final, leads_to }
 import ./regions { Region, are_successors, changing, every_start }
 import ./rules { State }

@@ -1,7 +1,7 @@
 // The terms that claims use for where a network can go, and lemmas about them. Nothing here runs.
 
 import ./dynamics { Dynamics }
-import ./rules { State, agrees }
+import ./rules { State }
 
 // Some series of allowed updates, which may be empty, goes from one state to the other.
 pub spec fn leads_to(dynamics: Dynamics, from: [Bool], to: [Bool]) -> Bool {

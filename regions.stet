@@ -4,7 +4,7 @@ part proofs/regions
 
 import graph { Graph }
 import ./dynamics { Dynamics }
-import ./fates { Fate, Fates, Numbering, final_components, has_fate, is_fate_kept, is_way }
+import ./fates { Fate, Fates, Numbering, final_components, is_fate_kept, is_way }
 import ./findings { Finding }
 import ./options { Budget, fits }
 import ./reach

@@ -1,6 +1,6 @@
 // Forecasts whose chances can be worked out by hand, and a comparison with the model.
 
-import settle { Chance, Forecast, Hold, Network, Node, Options, Reached, Start, StartError, Update }
+import settle { Forecast, Hold, Network, Node, Options, Reached, Start, StartError, Update }
 import ./examples { chain, faders, race, toggle }
 import ./helpers { all_off, digits, is_about, one_at_a_time, together }
 import ./model { Model }

@@ -1,8 +1,5 @@
 import random
-import settle {
-  Goal, GoalError, Hold, HoldError, Network, Node, Options, Range, Ranking, Shift, Start,
-  StartError, Update,
-}
+import settle { Goal, GoalError, Hold, Network, Node, Options, Ranking, Shift, Start, Update }
 import ./examples { faders, numbered, p_on, race, race_and_switch, switches, toggle }
 import ./helpers { SmallBudget, all_off, all_unknown, figure, is_about, one_at_a_time, together }
 import ./model { Model }
