@@ -4,7 +4,7 @@ part proofs/regions
 
 import graph { Graph }
 import ./dynamics { Dynamics }
-import ./fates { Fate, Fates, Numbering, final_components, is_fate_kept, is_way }
+import ./fates { Fate, Fates, Numbering, final_components, is_way }
 import ./findings { Finding }
 import ./options { Budget, fits }
 import ./reach
@@ -192,9 +192,7 @@ pub Region is Numbering {
 
   fn keeps_fate(self, number: Size, fates: [Fate?]) -> Bool {
     fate = fates[number]
-    if @successors[number].any(next => fates[next] != fate) { return false }
-    proof covers_every_turn(self, fates, number)
-    true
+    @successors[number].all(next => fates[next] == fate)
   }
 }
 

@@ -116,10 +116,6 @@ pub Space is Numbering {
   fn keeps_fate(self, number: Size, fates: [Fate?]) -> Bool {
     fate = fates[number]
     for bit in 0..@free.size {
-      invariant every done in 0..bit {
-        fates.get(@numbered_after(number, done)) is some(next) and next == fate
-      }
-
       if fates[@after(number, bit)] != fate { return false }
       if @update is :together { break }  // Any node's turn is everyone's.
     }

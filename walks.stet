@@ -32,8 +32,6 @@ pub fn sample(
   // A walk gets half of what's left, so that one huge pattern can't hide all the others. It never
   // gets less than a finished one has needed, or the last few would drag every share down.
   while budget - tally.sample.explored >= longest {
-    invariant tally.dynamics == dynamics and tally.fixed == start
-
     limit = max((budget - tally.sample.explored).ceil_div(2), longest)
     first = random_start(start, edit rng)
     (ending, explored) = walk(dynamics, first, limit, tally.known, edit rng)

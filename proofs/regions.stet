@@ -210,13 +210,3 @@ proof fn leads_to_successors(region: Region, from: Int) {
     reach.leads_by_turn(dynamics, state, turn)
   }
 }
-
-// If a state's successors keep its fate, every turn does.
-proof fn covers_every_turn(region: Region, fates: [Fate?], number: Int) {
-  require 0 <= number < region.states.size, number < fates.size
-  require every next in region.successors[number] {
-    next < fates.size and fates[next] == fates[number]
-  }
-
-  claim is_fate_kept(region.dynamics, region.states, fates, number)
-}

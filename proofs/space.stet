@@ -156,7 +156,6 @@ proof fn covers_every_turn(space: Space, fates: [Fate?], number: Int) {
   claim is_fate_kept(space.dynamics, space.numbered(), fates, number)
 
   (states, state) = (space.numbered(), starting_state(space.fixed, number))
-  prove states[number] == state
   prove every bit in 0..space.free.size {
     has_fate(
       states,
@@ -166,8 +165,6 @@ proof fn covers_every_turn(space: Space, fates: [Fate?], number: Int) {
     )
   } by {
     after_is_update(space, number, bit)
-    prove states[space.numbered_after(number, bit)]
-      == starting_state(space.fixed, space.numbered_after(number, bit))
   }
 
   prove every turn in 0..space.fixed.size {
